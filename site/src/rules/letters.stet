@@ -1,0 +1,27 @@
+// Letters as heights. A is at ground level, and each later letter is one level higher.
+
+pub const top_level = 25
+
+pub type Level = Int where 0 <= it <= top_level
+
+// Returns none for anything but a letter from A to Z, in either case.
+pub fn level_of(byte: u8) -> Level? {
+  claim if byte is 'A'..='Z' { result == some(Int(byte) - 65) }
+  claim if byte is 'a'..='z' { result == some(Int(byte) - 97) }
+  claim if byte is not 'A'..='Z' | 'a'..='z' { result is none }
+
+  match byte {
+    'A'..='Z' => Int(byte - 'A')
+    'a'..='z' => Int(byte - 'a')
+    else => none
+  }
+}
+
+// The height of each letter in order. Spaces and punctuation take up no track.
+pub fn levels_of(text: Str) -> List<Level> { text.bytes.filter_map(level_of) }
+
+pub fn letter_at(level: Level) -> Text { "{Char(u8(65 + level))}" }
+
+expect levels_of("Az, by!") == [0, 25, 1, 24]
+expect levels_of("@[`\{é 7") == []
+expect letter_at(0) == "A" and letter_at(25) == "Z"
