@@ -18,8 +18,7 @@ pub const level_height = 12 * span * span * span
 // The track leaves the first letter on a slope, as a car at rest would never leave a flat crest.
 const release_tilt = 3
 
-// No phrase is nearly this long. The limit only keeps the arithmetic in range.
-pub type Levels = List<Level> where 1 <= it.size <= 1000
+pub type Levels = List<Level> where it.size > 0
 
 pub data Track { levels: Levels }
 
@@ -51,6 +50,17 @@ pub proof fn never_overshoots(track: Track, index: Int, point: Int) {
   claim min(from, to) <= track.height(point) <= max(from, to)
 }
 
+// If the second letter is lower, the track falls by more than a quarter of a level a span right
+// from the release. That's what lets a car at rest overcome friction.
+pub proof fn falls_from_release(track: Track, point: Int) {
+  require track.levels.size > 1, track.levels[1] < track.levels[0], 0 < point < span
+  claim track.height(point) < track.height(0) - point * level_height / (4 * span)
+
+  prove track.span_height(0, point) < track.levels[0] * level_height - point * 3072 by {
+    cases point
+  }
+}
+
 // The height at `step` points past a letter, on the way to the next.
 fn Track.span_height(self, index: Int, step: Int) -> Int {
   require 0 <= index < @levels.size - 1, 0 <= step < span
@@ -74,13 +84,14 @@ fn Track.tilt(self, index: Int) -> Int {
   if before > 0 and after > 0 { steepest } else if before < 0 and after < 0 { -steepest } else { 0 }
 }
 
-// The lift levels out at the top, unless the track goes on climbing from there.
+// The lift levels out at the top if the track falls from there. Otherwise it's still climbing, so
+// the car will roll back down it.
 fn Track.lift_height(self, step: Int) -> Int {
   require 0 < step < lift_length
   claim 0 <= result <= @levels[0] * level_height
 
   top = @levels[0] * 12
-  last_control = top - (3 * @tilt(0)).clamp(0, top)
+  last_control = if @tilt(0) < 0 { top } else { max(top - 3 * release_tilt, 0) }
 
   // The lift is three spans long, so two in three of its points fall between the curve's own.
   (whole, thirds) = (step / 3, step % 3)
