@@ -1,0 +1,53 @@
+// Reading what the player typed as a phrase that can be built.
+import ./letters
+import ./words
+
+pub const fewest_letters = 2
+pub const most_letters = 32
+
+pub type Problem = empty | unlisted(word: Text) | too_short | too_long(excess: Int)
+
+pub type Phrase { pub readonly words: List<Text>, pub readonly levels: List<letters.Level> }
+  claim every word in @words { words.is_listed(word) }
+  claim @levels == letters.levels_of(@words.join(" "))
+  claim fewest_letters <= @levels.size <= most_letters
+
+pub fn Phrase.new(text: Str) -> Phrase {
+  typed = words_in(text)
+  if typed.is_empty() { fail Problem.empty }
+  for word in typed {
+    if not words.is_listed(word) { fail Problem.unlisted(word) }
+  }
+
+  levels = letters.levels_of(typed.join(" "))
+  if levels.size < fewest_letters { fail Problem.too_short }
+  if levels.size > most_letters { fail Problem.too_long(levels.size - most_letters) }
+  Phrase { words: typed, levels }
+}
+
+pub fn Phrase.text(self) -> Text { @words.join(" ") }
+
+// Returns none if the text can be built.
+pub fn problem_with(text: Str) -> Problem? {
+  _ = Phrase(text) catch problem { return problem }
+  none
+}
+
+// Splits text at spaces and punctuation, in lower case. Any other sign stays in its word, so that
+// "r2d2" or "café" is refused and not quietly built from some of its letters.
+pub fn words_in(text: Str) -> List<Text> {
+  var found = List<Text>(), word = ""
+  for char in "{text.lower_ascii()} ".chars {
+    if not is_separator(char) {
+      word.push_char(char)
+    } else if not word.is_empty() {
+      found.push(replace(edit word, ""))
+    }
+  }
+
+  found
+}
+
+pub fn is_separator(char: Char) -> Bool {
+  char.is_space() or char is ',' | '.' | '!' | '?' | ';' | ':' | '-' | '\u{a0}'
+}

@@ -1,0 +1,25 @@
+test "case, spaces and punctuation make no difference" {
+  phrase = Phrase("  Wild,   GOOSE-chase! ")
+  expect phrase.text() == "wild goose chase"
+  expect phrase.levels == [22, 8, 11, 3, 6, 14, 14, 18, 4, 2, 7, 0, 18, 4]
+}
+
+test "the first word that isn't in the list is named" {
+  expect problem_with("wild gooze chaze") == some(:unlisted("gooze"))
+  expect problem_with("wild2") == some(:unlisted("wild2"))
+  expect problem_with("wild café") == some(:unlisted("café"))
+}
+
+test "a phrase has from 2 to 32 letters" {
+  expect problem_with(each("", "  ", "?!")) == some(:empty)
+  expect problem_with("I") == some(:too_short)
+  expect problem_with("we") is none
+  expect problem_with("wild ".repeat(8)) is none
+  expect problem_with("wild ".repeat(8) + "a") == some(:too_long(1))
+}
+
+test "any listed words that fit are accepted" (picks: List<u16>) {
+  chosen = picks.map(pick => words.all[Int(pick) % words.all.size])
+  size = chosen.sum(word => word.size)
+  expect (problem_with(chosen.join(" ")) is none) == (2 <= size <= 32)
+}
