@@ -6114,6 +6114,8 @@ together
 token
 tokens
 told
+toll
+tolls
 tomato
 tomatoes
 tomb
@@ -6770,6 +6772,7 @@ weaves
 weaving
 web
 webs
+wed
 wedding
 weddings
 wednesday

@@ -1,0 +1,99 @@
+// What riders ask for. A request is only ever read off a ride that got home, so it can be met.
+import ./letters { Level }
+import ./ride { Ride }
+
+// These speeds are in kilometers an hour.
+pub const gentle_speed = 40
+pub const flying_speed = 90
+pub const crawling_speed = 25
+
+// Most rides start at W or above, so only a lower lift is worth asking for.
+const high_lift = 22
+
+// A ride of more letters than this is a long one.
+const middling_length = 12
+
+pub type Wish =
+  | big_drops(count: Size)
+  | plunge(depth: Int)
+  | gentle_finish
+  | flying_finish
+  | close_call
+  | touch_ground
+  | stay_above(level: Level)
+  | low_lift(level: Level)
+  | level_stretch
+  | long_ride(letters: Size)
+  | short_ride(letters: Size)
+
+pub fn Wish.is_met_by(self, tried: Ride) -> Bool {
+  match self {
+    :big_drops(count) => tried.big_drops() == count
+    :plunge(depth) => tried.deepest_drop() >= depth
+    :gentle_finish => tried.finish_speed() is some(speed) and speed < gentle_speed
+    :flying_finish => tried.finish_speed() is some(speed) and speed >= flying_speed
+    :close_call => tried.slowest_crest() is some(speed) and speed < crawling_speed
+    :touch_ground => tried.lowest_level() == 0
+    :stay_above(level) => tried.lowest_level() >= level
+    :low_lift(level) => tried.phrase.levels[0] <= level
+    :level_stretch => tried.has_level_stretch()
+    :long_ride(size) => tried.phrase.levels.size >= size
+    :short_ride(size) => tried.phrase.levels.size <= size
+  }
+}
+
+// A part of a ride that a rider may care about.
+pub type Topic = drops | plunge | finish | crest | floor | lift | breather | length
+
+// The wishes that a ride might inspire on one topic. It may not meet any of them.
+fn Topic.candidates(self, source: Ride) -> List<Wish> {
+  size = source.phrase.levels.size
+  lowest = source.lowest_level()
+  match self {
+    :drops => [:big_drops(source.big_drops())]
+    :plunge => if source.big_drops() > 0 { [:plunge(source.deepest_drop())] } else { [] }
+    :finish => [:gentle_finish, :flying_finish]
+    :crest => [:close_call]
+    :floor => if lowest == 0 { [:touch_ground] } else { [:stay_above(lowest)] }
+    :lift => if source.phrase.levels[0] < high_lift {
+      [:low_lift(source.phrase.levels[0])]
+    } else {
+      []
+    }
+    :breather => [:level_stretch]
+    :length => if size > middling_length { [:long_ride(size)] } else { [:short_ride(size)] }
+  }
+}
+
+pub const most_wishes = 4
+
+pub type Request { pub readonly source: Ride, pub readonly wishes: List<Wish> }
+  claim @source.is_home()
+  claim every wish in @wishes { wish.is_met_by(@source) }
+  claim @wishes.size <= most_wishes
+
+// Asks for what a ride did on the first few topics that it has something to show for.
+pub fn Request.from(take source: Ride, topics: [Topic]) -> Request? {
+  claim (result is not none) == source.is_home()
+  claim if result is some(request) { request.source == source }
+
+  if not source.is_home() { return none }
+  var wishes = topics.flat_map(topic => topic.candidates(source))
+  wishes.retain(wish => wish.is_met_by(source))
+  wishes.truncate(most_wishes)
+  Request { source, wishes }
+}
+
+pub fn Request.is_met_by(self, tried: Ride) -> Bool {
+  // Nobody is pleased by a ride that leaves them stranded, or that ignores one of their wishes.
+  claim if result {
+    tried.is_home() and every wish in @wishes { wish.is_met_by(tried) }
+  }
+
+  tried.is_home() and @wishes.all(wish => wish.is_met_by(tried))
+}
+
+// Nobody is ever asked for the impossible.
+pub proof fn can_be_met(request: Request) {
+  claim if request.is_met_by(request.source) returns is_met { is_met }
+}
