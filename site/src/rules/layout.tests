@@ -1,0 +1,22 @@
+test "each letter has a sign, and those of a word that isn't listed are marked" {
+  expect Layout("we, qi").signs == [
+    Sign { level: 22, word: 0, is_buildable: true },
+    Sign { level: 4, word: 0, is_buildable: true },
+    Sign { level: 16, word: 1, is_buildable: false },
+    Sign { level: 8, word: 1, is_buildable: false },
+  ]
+}
+
+test "letters past the limit are marked too" {
+  expect Layout("zebra ".repeat(7)).signs.count(sign => not sign.is_buildable) == 3
+}
+
+test "the drawn track meets each letter, and stays between them" (text: Text, share: u8) {
+  layout = Layout("{each("", "wild ")}{text}")
+  for i, sign in layout.signs {
+    expect layout.height_at(F64(i)) == F64(sign.level)
+    next = layout.signs.get(i + 1)?.level else sign.level
+    between = layout.height_at(F64(i) + F64(share) / 256.0)
+    expect F64(min(sign.level, next)) <= between <= F64(max(sign.level, next))
+  }
+}
