@@ -1,5 +1,60 @@
 @import "stet/look";
 
-@palette { color: #ffc247 }
+@palette { color: #ffd166 }
 
-.stage canvas { display: block; width: 100%; height: clamp(17rem, 100dvh - 22.5rem, 40rem) }
+/* It's always dusk at the fair. These match the colors in src/drawing/paint.stet. */
+:root, .dark {
+  --night: #17123a;
+  --cream: #fff3dc;
+  --gold: #ffd166;
+  --mint: #4fe3c1;
+  --rose: #ff9aa6;
+
+  --background: var(--night);
+  --foreground: var(--cream);
+  --card: #231b4f;
+  --popover: #231b4f;
+  --muted: #2e2563;
+  --accent: #3a2f78;
+  --secondary: #2e2563;
+  --muted-foreground: #bdb4de;
+  --border: #3d3378;
+  --input: #8074bd;
+  --primary: var(--gold);
+  --primary-foreground: var(--night);
+  --radius: 10px;
+  --font-size: 15px;
+  --font-heading: ui-rounded, "Trebuchet MS", system-ui, sans-serif;
+}
+
+body { background: var(--night) }
+h1, h2, h3, p, dl, ul, ol { margin: 0 }
+
+main > header {
+  display: flex;
+  align-items: center;
+  gap: 0.25rem;
+  height: 3.25rem;
+  padding: 0 1.25rem;
+}
+
+h1 { margin-right: auto; font-size: 1.45rem; font-weight: 800; white-space: nowrap }
+h1 span { color: var(--gold) }
+
+.desk {
+  display: grid;
+  grid-template-columns: minmax(0, 3fr) minmax(0, 2fr);
+  align-items: start;
+  gap: 1.5rem;
+  max-width: 78rem;
+  margin: 0 auto;
+  padding: 0.5rem 1.25rem 1rem;
+}
+
+.workshop { display: grid; gap: 0.75rem }
+
+@media (max-width: 56rem) {
+  .desk { grid-template-columns: minmax(0, 1fr); gap: 1rem; padding-inline: 0.75rem }
+  main > header { padding-inline: 0.75rem }
+  h1 { font-size: 1.15rem }
+}

@@ -1,12 +1,16 @@
-import ./park
+import ./builder { Builder }
+import ./report { Report }
 import ./stage { Stage }
 
 view Page() {
   <main class="dark">
-    <header><h1>"The Alphabet Coaster"</h1></header>
+    <header><h1>"The " <span>"Alphabet"</span> " Coaster"</h1></header>
     <Stage/>
-    <label>
-      "Your phrase" <input maxlength="80" value={park.text} on.input={park.set_text(value)}/>
-    </label>
+    <div class="desk">
+      <section class="workshop" aria-label="Your ride">
+        <Builder/>
+        <Report/>
+      </section>
+    </div>
   </main>
 }

@@ -1,9 +1,80 @@
-import test_tabs { css, open_tab, wait }
+import test_tabs { css, wait }
+import ./visitor { headline, open_park, ride_to_the_end }
 
 with test_tabs
 
-test "the page opens with a phrase to try" {
-  tab = open_tab("/")
+test "the first phrase is hauled up, pauses, and gets home" {
+  tab = open_park()
+  expect tab.texts(css("#phrase-note")) == ["14 of 32 letters · 3 big drops"]
+  tab.click("Ride")
   wait(1s)
-  expect tab.value("Your phrase") == "wild goose chase"
+  expect tab.texts(css(".speed")) == ["Up we go…"]
+  wait(2300ms)
+  expect tab.texts(css(".speed")) == ["Hold on…"]
+  wait(3s)
+  expect tab.has_text(css(".speed"), "km/h") and headline(tab) == []
+  wait(10s)
+  expect headline(tab) == ["The car made it home!"] and not tab.is_visible("Skip to the end")
+
+  // At the A it has 22 - 11 / 4 levels to spare, and at the last E it has 18 - 13 / 4.
+  expect tab.texts(css(".figures dd")) == ["3", "16 levels", "99 km/h", "87 km/h"]
+}
+
+test "a car that stalls is seen to roll back, and the page says why" {
+  tab = open_park()
+  tab.type("Your phrase", "the lazy dog")
+  tab.press("enter")
+  wait(9s)
+  expect tab.texts(css(".speed")) == ["Rolling back!"]
+  expect headline(tab) == ["The car stalled before the Z in “lazy”."]
+  expect tab.has_text(css(".report"), "nothing higher than R.")
+}
+
+test "a phrase that starts uphill, or runs out of energy, gets its own advice" {
+  tab = open_park()
+  ride_to_the_end(tab, "mud")
+  expect headline(tab) == ["The car never got going."]
+  expect tab.has_text(css(".report"), "The second letter has to be lower")
+  ride_to_the_end(tab, "cab a a a a a a")
+  expect tab.has_text(css(".report"), "Friction had taken all its energy.")
+}
+
+test "a phrase that can't be built can't be ridden" {
+  tab = open_park()
+  for (text, note) in [
+    ("", "Type a phrase. A is on the ground, and Z is the highest peak."),
+    ("wild gooze", "“gooze” isn't in the word list."),
+    ("I", "A ride needs at least 2 letters."),
+    (
+      "zebra zebra zebra zebra zebra zebra zoo",
+      "That's 1 letter too many. The park has room for 32.",
+    ),
+  ] {
+    tab.type("Your phrase", text)
+    tab.press("enter")
+    expect tab.texts(css("#phrase-note")) == [note]
+    expect tab.is_disabled("Ride") and not tab.is_visible("Skip to the end")
+  }
+}
+
+test "typing ends a ride, and clears its report" {
+  tab = open_park()
+  tab.click("Ride")
+  wait(5s)
+  tab.type("Your phrase", "we")
+  wait(12s)
+  expect headline(tab) == [] and not tab.is_visible("Skip to the end")
+  ride_to_the_end(tab, "we")
+  expect headline(tab) == ["The car made it home!"] and tab.is_focused("Ride")
+  tab.type("Your phrase", "wet")
+  expect headline(tab) == []
+}
+
+test "pressing Ride again starts over from the station" {
+  tab = open_park()
+  tab.click("Ride")
+  wait(6s)
+  tab.double_click("Ride")
+  wait(2s)
+  expect tab.texts(css(".speed")) == ["Up we go…"]
 }

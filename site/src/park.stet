@@ -1,10 +1,57 @@
-// The page's state: the phrase that's being built.
+// The page's state: the phrase that's being built, and the car's trip along it.
 import ./rules/layout { Layout }
 import ./rules/phrase
+import ./rules/playback { Playback }
+import ./rules/ride { Ride }
+
+// A hidden tab gets no frames, so a longer gap between two of them counts as this many seconds.
+const longest_frame = 0.25
 
 pub var text = "wild goose chase"
+pub var shows_reach = false
+
+// A trip is always of the phrase that's on show, since changing the phrase ends it.
+pub var trip: Playback? = none
+pub var seconds = 0.0
+
+tested claim if @trip is some(current) { current.ride.phrase.words == phrase.words_in(@text) }
 
 pub live layout = Layout(@text)
 pub live problem = phrase.problem_with(@text)
 
-pub fn set_text(typed: Str) { @text = typed }
+pub live car = @trip?.car_at(@seconds) else playback.waiting_car
+pub live is_moving = @trip is some(current) and @seconds < current.duration()
+live has_verdict = @trip is some(current) and @seconds >= current.verdict_time()
+
+// The ride, once the player has seen whether it gets home.
+pub live finished: Ride? = if @has_verdict { @trip?.ride } else { none }
+
+pub fn set_text(typed: Str) {
+  @text = typed
+  @trip = none
+}
+
+pub fn set_shows_reach(is_on: Bool) { @shows_reach = is_on }
+
+pub fn send_car() {
+  @trip = Playback(Ride.of(@text) else return)
+  @seconds = 0.0
+}
+
+pub fn skip_to_end() { advance_to(F64.infinity()) }
+
+task keep_time {
+  run while @is_moving
+
+  var last_frame = await Window.next_frame()
+  loop {
+    now = await Window.next_frame()
+    advance_to(@seconds + min((now - last_frame) / 1000.0, longest_frame))
+    last_frame = now
+  }
+}
+
+fn advance_to(time: F64) {
+  current = @trip else return
+  @seconds = min(time, current.duration())
+}

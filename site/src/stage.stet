@@ -1,16 +1,32 @@
 // The canvas, and the loop that keeps it drawn.
 import browser
 import ./drawing/paint { Pen }
-import ./drawing/scene
+import ./drawing/scene { Scene }
 import ./park
 import ./rules/camera { Camera, Frame }
+import ./rules/wording
 
 // The camera closes about two thirds of the way to where it's wanted in this many seconds.
 const camera_lag = 0.25
 
 pub view Stage() {
+  live description = wording.description(park.layout)
+  live caption = wording.caption(park.car)
+
+  // The button is about to go, and shouldn't take the focus with it.
+  fn skip() {
+    park.skip_to_end()
+    Window.focus("ride")
+  }
+
   <div class="stage">
-    <canvas role="img" aria-label="The coaster" on.mount={await animate(element)}></canvas>
+    <canvas role="img" aria-label={@description} on.mount={await animate(element)}></canvas>
+    if park.is_moving {
+      <div class="dashboard">
+        <p class="speed">{@caption}</p>
+        <button class="small" on.click={skip()}>"Skip to the end"</button>
+      </div>
+    }
   </div>
 }
 
@@ -20,12 +36,31 @@ fn animate(canvas: HTMLCanvasElement) {
   loop {
     now = await Window.next_frame()
     is_calm = Window.matches_media("(prefers-reduced-motion: reduce)")
-    wanted = camera.overview(fit(canvas, pen), park.layout)
+    wanted = aim(fit(canvas, pen), is_calm)
     share = if is_calm { 1.0 } else { 1.0 - ((last_frame - now) / 1000.0 / camera_lag).exp() }
     moved = (eye else wanted).toward(wanted, share)
-    scene.draw(pen, moved, park.layout, if is_calm { 0.0 } else { now / 1000.0 })
+    current_scene().draw(pen, moved, park.layout, if is_calm { 0.0 } else { now / 1000.0 })
     eye = moved
     last_frame = now
+  }
+}
+
+fn current_scene() -> Scene {
+  var shown = match park.trip {
+    some(trip) => Scene.during(trip, park.seconds, "🙂")
+    none => Scene { face: "🙂" }
+  }
+
+  if park.shows_reach { shown.reach_end = F64.infinity() }
+  shown
+}
+
+// The camera follows the car until the verdict, looking a little ahead of it.
+fn aim(frame: Frame, is_calm: Bool) -> Camera {
+  if park.is_moving and park.finished is none and not is_calm {
+    camera.close_up(frame, park.layout, park.car.place + 1.0)
+  } else {
+    camera.overview(frame, park.layout)
   }
 }
 

@@ -2,15 +2,44 @@
 import browser
 import ../rules/camera { Camera }
 import ../rules/layout { Layout }
+import ../rules/playback { Car, Playback }
+import ./car
 import ./coaster
 import ./paint { Pen }
 import ./scenery
 
-pub fn draw(pen: Pen, camera: Camera, shown: Layout, clock: F64) {
+// What's happening on the track. The two places say how far the lit signs and the reach line go.
+pub data Scene {
+  car: Car = playback.waiting_car,
+  face: Text,
+  reached: F64 = -1.0,
+  reach_end: F64 = 0.0,
+  obstacle: Int? = none,
+}
+
+pub fn Scene.during(trip: Playback, seconds: F64, face: Str) -> Scene {
+  now = trip.car_at(seconds)
+  if seconds < trip.verdict_time() {
+    return Scene { car: now, face, reached: now.place, reach_end: now.place }
+  }
+
+  Scene {
+    car: now,
+    face,
+    reached: layout.place_of(trip.farthest_point),
+    reach_end: F64.infinity(),
+    obstacle: trip.ride.stalled_before(),
+  }
+}
+
+pub fn Scene.draw(self, pen: Pen, camera: Camera, shown: Layout, clock: F64) {
   pen.line_join = :round
   scenery.draw(pen, camera, clock)
-  coaster.draw_ruler(pen, camera)
   coaster.draw_structure(pen, camera, shown)
+  coaster.draw_ruler(pen, camera)
+  car.draw_reach(pen, camera, shown, @reach_end)
   coaster.draw_drop_tags(pen, camera, shown)
-  coaster.draw_signs(pen, camera, shown, -1.0)
+  if @obstacle is some(index) { car.draw_obstacle(pen, camera, shown, index) }
+  coaster.draw_signs(pen, camera, shown, @reached)
+  car.draw(pen, camera, shown, @car, @face)
 }

@@ -27,6 +27,17 @@ pub fn Phrase.new(text: Str) -> Phrase {
 
 pub fn Phrase.text(self) -> Text { @words.join(" ") }
 
+// The word that the letter at this position is in.
+pub fn Phrase.word_at(self, index: Int) -> Text {
+  var end = 0
+  for word in @words {
+    end += word.size
+    if index < end { return word }
+  }
+
+  panic("the position is one of the phrase's letters")
+}
+
 // Returns none if the text can be built.
 pub fn problem_with(text: Str) -> Problem? {
   _ = Phrase(text) catch problem { return problem }

@@ -24,6 +24,8 @@ pub type Stage = boarding | hauling | pausing | coasting | rolling_back | stoppe
 // The car at one instant. Its place is in letters from the first, and its energy is in levels.
 pub data Car { stage: Stage, place: F64, energy: F64 = 0.0, spare: F64 = 0.0 }
 
+pub fn Car.is_released(self) -> Bool { @stage is :coasting | :rolling_back | :stopped }
+
 pub const waiting_car = Car { stage: :boarding, place: F64(boarding_point) / F64(span) }
 
 // `times` has the seconds from the start of the haul to each of the run's marks.
@@ -42,6 +44,9 @@ pub fn Playback.duration(self) -> F64 { @times[@times.size - 1] }
 
 // When the car first gets to a point on its way out, or else when it stalls.
 pub fn Playback.time_at(self, point: Int) -> F64 { @times[point.clamp(0, @farthest_point)] }
+
+// When it becomes plain how the ride ends, as the car passes the last letter or stalls.
+pub fn Playback.verdict_time(self) -> F64 { @time_at(@ride.run.track.last_letter_point()) }
 
 pub fn Playback.car_at(self, seconds: F64) -> Car {
   release = levels(@ride.run.marks[0].energy)

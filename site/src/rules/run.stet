@@ -37,6 +37,15 @@ pub fn clears(release: Level, index: Size, level: Level) -> Bool {
   index < (release - level) * letters_a_level
 }
 
+// The highest letter that a car could get over, this many letters after its release.
+pub fn highest_cleared(release: Level, index: Size) -> Level? {
+  claim every level: Level {
+    clears(release, index, level) == (result is some(highest) and level <= highest)
+  }
+
+  Level.of(release - index / letters_a_level - 1)
+}
+
 pub spec fn clears_every_letter(levels: [Level]) -> Bool {
   every index in 1..levels.size { clears(levels[0], index, levels[index]) }
 }
