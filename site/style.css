@@ -41,6 +41,8 @@ main > header {
 h1 { margin-right: auto; font-size: 1.45rem; font-weight: 800; white-space: nowrap }
 h1 span { color: var(--gold) }
 
+.tally { margin-right: 0.75rem; color: var(--mint); font-weight: 700 }
+
 .desk {
   display: grid;
   grid-template-columns: minmax(0, 3fr) minmax(0, 2fr);

@@ -1,16 +1,22 @@
 import ./builder { Builder }
+import ./queue
 import ./report { Report }
+import ./rider_card { RiderCard }
 import ./stage { Stage }
 
 view Page() {
   <main class="dark">
-    <header><h1>"The " <span>"Alphabet"</span> " Coaster"</h1></header>
+    <header>
+      <h1>"The " <span>"Alphabet"</span> " Coaster"</h1>
+      <p class="tally wide-only">{queue.pleased_count.with_noun("happy rider", "happy riders")}</p>
+    </header>
     <Stage/>
     <div class="desk">
       <section class="workshop" aria-label="Your ride">
         <Builder/>
         <Report/>
       </section>
+      <RiderCard/>
     </div>
   </main>
 }

@@ -1,4 +1,5 @@
 // The page's state: the phrase that's being built, and the car's trip along it.
+import ./queue
 import ./rules/layout { Layout }
 import ./rules/phrase
 import ./rules/playback { Playback }
@@ -25,9 +26,17 @@ live has_verdict = @trip is some(current) and @seconds >= current.verdict_time()
 
 // The ride, once the player has seen whether it gets home.
 pub live finished: Ride? = if @has_verdict { @trip?.ride } else { none }
+pub live is_pleased = @finished is some(tried) and queue.rider.request.is_met_by(tried)
 
 pub fn set_text(typed: Str) {
   @text = typed
+  @trip = none
+}
+
+// A trip counts only for the rider who took it.
+pub fn call_rider(position: Size) {
+  if position == queue.number { return }
+  queue.call(position)
   @trip = none
 }
 
@@ -53,5 +62,7 @@ task keep_time {
 
 fn advance_to(time: F64) {
   current = @trip else return
+  is_verdict_due = not @has_verdict and time >= current.verdict_time()
   @seconds = min(time, current.duration())
+  if is_verdict_due { queue.judge(current.ride) }
 }

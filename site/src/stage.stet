@@ -3,6 +3,7 @@ import browser
 import ./drawing/paint { Pen }
 import ./drawing/scene { Scene }
 import ./park
+import ./queue
 import ./rules/camera { Camera, Frame }
 import ./rules/wording
 
@@ -47,8 +48,8 @@ fn animate(canvas: HTMLCanvasElement) {
 
 fn current_scene() -> Scene {
   var shown = match park.trip {
-    some(trip) => Scene.during(trip, park.seconds, "🙂")
-    none => Scene { face: "🙂" }
+    some(trip) => Scene.during(trip, park.seconds, queue.rider.face)
+    none => Scene { face: queue.rider.face }
   }
 
   if park.shows_reach { shown.reach_end = F64.infinity() }

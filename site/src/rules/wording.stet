@@ -3,7 +3,9 @@ import ./layout { Layout }
 import ./letters { letter_at }
 import ./phrase { Problem }
 import ./playback { Car }
+import ./request { Wish }
 import ./ride { Ride }
+import ./riders { Rider }
 import ./run
 
 pub fn problem(found: Problem) -> Text {
@@ -51,4 +53,59 @@ pub fn advice(tried: Ride) -> Text? {
     some(level) => "By then it could get over nothing higher than {letter_at(level)}. Start higher, or try lower letters."
     none => "Friction had taken all its energy. Start higher, or try a shorter phrase."
   }
+}
+
+pub fn wish(asked: Wish) -> Text {
+  match asked {
+    :big_drops(0) => "No big drops at all"
+    :big_drops(count) => "Exactly {big_drops(count)}"
+    :plunge(depth) => "A drop of {depth} levels or more"
+    :gentle_finish => "A gentle finish, under {speed(request.gentle_speed)}"
+    :flying_finish => "A flying finish, at {speed(request.flying_speed)} or more"
+    :close_call => "A hilltop crawl, under {speed(request.crawling_speed)}"
+    :touch_ground => "Touch the ground with an A"
+    :stay_above(level) => "Never go lower than {letter_at(level)}"
+    :low_lift(level) => "Start no higher than {letter_at(level)}"
+    :level_stretch => "A level stretch, from a doubled letter"
+    :long_ride(size) => "At least {size} letters"
+    :short_ride(size) => "At most {size} letters"
+  }
+}
+
+// What a ride did about a wish.
+pub fn measure(asked: Wish, tried: Ride) -> Text {
+  match asked {
+    :big_drops(_) => big_drops(tried.big_drops())
+    :plunge(_) => tried.deepest_drop().with_noun("level", "levels")
+    :gentle_finish | :flying_finish => tried.finish_speed().map(speed) else "no finish"
+    :close_call => tried.slowest_crest().map(speed) else "no hilltop"
+    :touch_ground | :stay_above(_) => "down to {letter_at(tried.lowest_level())}"
+    :low_lift(_) => "from {letter_at(tried.phrase.levels[0])}"
+    :level_stretch => if tried.has_level_stretch() { "yes" } else { "none" }
+    :long_ride(_) | :short_ride(_) => "{tried.phrase.levels.size} letters"
+  }
+}
+
+const cheers: List<Text> = [
+  "That's the one! Again, again!",
+  "Just what I asked for. I'm telling everyone.",
+  "Perfect. My knees are still wobbling.",
+]
+
+// What a rider says before a ride, or after one.
+pub fn remark(rider: Rider, finished: Ride?) -> Text {
+  tried = finished else return rider.remark
+  if not tried.is_home() { return "Hello? I was rather hoping to get home." }
+  if not rider.request.is_met_by(tried) {
+    return "That was fun, but it's not quite what I asked for."
+  }
+
+  cheers[tried.phrase.levels.size % cheers.size]
+}
+
+// Shows the first few words of a phrase, and a dot for each letter of the rest.
+pub fn hint(words: [Text], shown: Int) -> Text {
+  List
+    .filled_by(words.size, i => if i < shown { words[i] } else { "·".repeat(words[i].size) })
+    .join(" ")
 }

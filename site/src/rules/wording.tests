@@ -1,0 +1,28 @@
+test "each kind of wish is worded, and measured from the right figure" {
+  tried = Ride.of("red panda") else panic("that phrase can't be built")
+  rows: List<(Wish, Text, Text)> = [
+    (:big_drops(0), "No big drops at all", "3 big drops"),
+    (:big_drops(1), "Exactly 1 big drop", "3 big drops"),
+    (:plunge(20), "A drop of 20 levels or more", "15 levels"),
+    (:gentle_finish, "A gentle finish, under 40 km/h", "88 km/h"),
+    (:flying_finish, "A flying finish, at 90 km/h or more", "88 km/h"),
+    (:close_call, "A hilltop crawl, under 25 km/h", "25 km/h"),
+    (:touch_ground, "Touch the ground with an A", "down to A"),
+    (:stay_above(3), "Never go lower than D", "down to A"),
+    (:low_lift(14), "Start no higher than O", "from R"),
+    (:level_stretch, "A level stretch, from a doubled letter", "none"),
+    (:long_ride(20), "At least 20 letters", "8 letters"),
+    (:short_ride(5), "At most 5 letters", "8 letters"),
+  ]
+
+  for (asked, words, figure) in rows {
+    expect (wish(asked), measure(asked, tried)) == (words, figure)
+  }
+}
+
+test "a stall names the word that it's in, at either end of that word" {
+  for (text, expected) in [("we zoom", "Z in “zoom”"), ("we fly home", "Y in “fly”")] {
+    tried = Ride.of(text) else panic("that phrase can't be built")
+    expect headline(tried) == "The car stalled before the {expected}."
+  }
+}
