@@ -1,3 +1,4 @@
+import widgets/toasts
 import ./builder { Builder }
 import ./queue
 import ./report { Report }
@@ -18,5 +19,6 @@ view Page() {
       </section>
       <RiderCard/>
     </div>
+    <toasts.ToastList/>
   </main>
 }

@@ -4,7 +4,7 @@
   align-items: center;
   gap: 1rem;
   min-height: 10rem;
-  padding: 1rem;
+  padding: 0.8rem 1rem;
   border: 1px solid var(--border);
   border-radius: 14px;
 }
@@ -14,7 +14,9 @@
 .tip { margin: auto; max-width: 32rem; font-size: 1.05rem; text-align: center }
 .tip strong { color: var(--gold) }
 
-h2 { color: var(--mint); font-size: 1.25rem; font-weight: 800 }
+.keepsakes { display: flex; flex-wrap: wrap; gap: 0.4rem }
+
+h2 { color: var(--mint); font: 800 1.15rem var(--font-heading) }
 h2.stalled { color: var(--rose) }
 
 .figures { display: flex; flex-wrap: wrap; gap: 0.25rem 1.4rem }

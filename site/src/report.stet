@@ -1,22 +1,37 @@
 // How the last ride went.
 import ./park
+import ./rules/drops
+import ./rules/playback { Playback }
 import ./rules/ride { Ride }
 import ./rules/wording
+import ./souvenir { SaveButton, Souvenir }
 
 pub view Report() {
-  <div class="report" role="status">
-    if park.finished is some(ride) {
-      <div class="outcome">
-        <h2 class.stalled={not ride.is_home()}>{wording.headline(ride)}</h2>
-        if wording.advice(ride) is some(advice) { <p>{advice}</p> } else { <Figures ride={ride}/> }
-      </div>
+  <div class="report" aria-live="polite">
+    if park.finished is not none and park.trip is some(trip) {
+      <Outcome trip={trip}/>
+      <Souvenir trip={trip}/>
     } else {
       <p class="tip">
-        "Each letter sets the track's height. The car is hauled up to the first one, and after that it has only gravity, so "
+        "Each letter sets the track's height. The car is hauled up to the first one, and then has only gravity, so "
         <strong>"start high"</strong>
-        ". Friction takes a level off its reach every four letters."
+        ". A "
+        <strong>"big drop"</strong>
+        " is an unbroken fall of {drops.big_drop} levels or more, such as from O to E."
       </p>
     }
+  </div>
+}
+
+view Outcome(trip: Playback) {
+  <div class="outcome">
+    <h2 class.stalled={not trip.ride.is_home()}>{wording.headline(trip.ride)}</h2>
+    if wording.advice(trip.ride) is some(advice) {
+      <p>{advice}</p>
+    } else {
+      <Figures ride={trip.ride}/>
+    }
+    <div class="keepsakes"><SaveButton trip={trip}/></div>
   </div>
 }
 

@@ -17,7 +17,7 @@ pub fn draw(pen: Pen, camera: Camera, shown: Layout, car: Car, face: Str) {
   pen.rotate((fall * camera.up).atan2(2.0 * half_length * camera.across))
   pen.scale(zoom, zoom)
   if car.stage == :coasting { draw_slipstream(pen, car.spare) }
-  draw_rider(pen, face, is_cheering: car.stage == :rolling_back or car.spare > 6.0)
+  draw_rider(pen, face, is_cheering: car.stage == :rolling_back or car.spare > 3.0)
   draw_body(pen)
   pen.restore()
 }
@@ -41,7 +41,7 @@ fn draw_rider(pen: Pen, face: Str, is_cheering: Bool = false) {
     }
   }
 
-  paint.write(pen, face, -2.0, -29.0, 21.0, cream)
+  paint.emoji(pen, face, -2.0, -27.0, 21.0)
 }
 
 fn draw_body(pen: Pen) {

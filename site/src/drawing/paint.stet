@@ -50,13 +50,23 @@ pub fn set_font(pen: Pen, size: F64) {
   pen.font = "800 {size}px ui-rounded, 'Trebuchet MS', system-ui, sans-serif"
 }
 
+// Some text fonts have plain outlines of a few emoji, so this asks for the colored ones by name.
+pub fn emoji(pen: Pen, face: Str, x: F64, y: F64, size: F64) {
+  pen.font = "{size}px 'Apple Color Emoji', 'Segoe UI Emoji', 'Noto Color Emoji', sans-serif"
+  fill_centered(pen, face, x, y, cream)
+}
+
 // Writes text that's centered on a point.
 pub fn write(pen: Pen, text: Str, x: F64, y: F64, size: F64, color: Str) {
   set_font(pen, size)
+  fill_centered(pen, text, x, y + size * 0.05, color)
+}
+
+fn fill_centered(pen: Pen, text: Str, x: F64, y: F64, color: Str) {
   pen.text_align = :center
   pen.text_baseline = :middle
   pen.fill_style = color
-  pen.fill_text(text, x, y + size * 0.05)
+  pen.fill_text(text, x, y)
 }
 
 // Writes a label on a dark pill that's centered on a point.

@@ -1,4 +1,5 @@
 // When the car is where. This spreads a run out in time, and adds the haul and the pause before it.
+import ./drops
 import ./ride { Ride }
 import ./run { Mark }
 import ./track { level_height, span }
@@ -47,6 +48,18 @@ pub fn Playback.time_at(self, point: Int) -> F64 { @times[point.clamp(0, @farthe
 
 // When it becomes plain how the ride ends, as the car passes the last letter or stalls.
 pub fn Playback.verdict_time(self) -> F64 { @time_at(@ride.run.track.last_letter_point()) }
+
+// The best moment for a photograph is a third of the way down the deepest drop, or at the stall.
+pub fn Playback.snapshot_time(self) -> F64 {
+  if not @ride.is_home() { return @verdict_time() }
+  deepest = drops.drops_in(@ride.phrase.levels).max_by(drop => drop.depth)
+    else panic("a ride that gets home begins with a drop")
+  line = @ride.run.track
+  wanted = line.height(deepest.from * span) - deepest.depth * level_height / 3
+  var point = deepest.from * span
+  while line.height(point) > wanted { point += 1 }
+  @time_at(point)
+}
 
 pub fn Playback.car_at(self, seconds: F64) -> Car {
   release = levels(@ride.run.marks[0].energy)

@@ -48,3 +48,9 @@ test "between frames the car never gains energy or leaps, and it stops in time" 
     before = car
   }
 }
+
+test "the photograph is taken on the deepest drop, or at the stall" {
+  (home, stalled) = (playback_of("wild goose chase"), playback_of("maze"))
+  expect 7.3 < home.car_at(home.snapshot_time()).place < 7.5
+  expect stalled.car_at(stalled.snapshot_time()).spare == 0.0
+}

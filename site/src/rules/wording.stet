@@ -55,6 +55,16 @@ pub fn advice(tried: Ride) -> Text? {
   }
 }
 
+// The line under the picture of a ride.
+pub fn souvenir(tried: Ride, rider: Rider) -> Text {
+  if tried.stalled_before() is some(index) {
+    letter = letter_at(tried.phrase.levels[index])
+    return "{rider.name} is still out there, somewhere before the {letter}."
+  }
+
+  "{rider.name} rode home · {big_drops(tried.big_drops())} · top speed {speed(tried.top_speed())}"
+}
+
 pub fn wish(asked: Wish) -> Text {
   match asked {
     :big_drops(0) => "No big drops at all"
