@@ -1,29 +1,28 @@
-// The field that the phrase is typed in.
+// The controls for building a ride and sending the car off.
 import icons { Icon }
 import ./park
+import ./phrase_field { PhraseField }
 import ./rules/phrase
+import ./rules/suggestions
 import ./rules/wording
+import ./word_list { WordList }
 
 pub view Builder() {
+  var shows_words = false
+
+  action add_word(word: Text) {
+    restart if running
+
+    park.set_text(suggestions.append(park.text, word))
+    @shows_words = false
+
+    // A dialog gives the focus back to its button as it closes, so this comes after that.
+    await next_draw()
+    Window.focus("phrase")
+    Window.place_caret("phrase", park.text)
+  }
+
   <form class="builder" on.submit={park.send_car()}>
-    <div class="phrase">
-      <input
-        id="phrase"
-        aria-label="Your phrase"
-        aria-describedby="phrase-note"
-        placeholder="Type a phrase"
-        maxlength="60"
-        autocomplete="off"
-        autocapitalize="none"
-        spellcheck="false"
-        value={park.text}
-        on.input={park.set_text(value)}
-      />
-      <button id="ride" class="primary" disabled={park.problem is not none}>
-        <Icon name={icons.play}/>
-        "Ride"
-      </button>
-    </div>
     <div class="notes">
       <Note/>
       <label>
@@ -35,8 +34,22 @@ pub view Builder() {
         />
         "Show the car's reach"
       </label>
+      <button type="button" class="small" on.click={@shows_words = true}>
+        <Icon name={icons.book_open}/>
+        "Word list"
+      </button>
+    </div>
+    <div class="phrase">
+      <PhraseField/>
+      <button id="ride" class="primary" disabled={park.problem is not none}>
+        <Icon name={icons.play}/>
+        "Ride"
+      </button>
     </div>
   </form>
+  if @shows_words {
+    <WordList on.pick={add_word(value)} on.close={@shows_words = false}/>
+  }
 }
 
 view Note() {

@@ -1,0 +1,43 @@
+import test_tabs { css, role }
+import ./visitor { open_park }
+
+with test_tabs
+
+test "a suggestion finishes the word that's being typed" {
+  tab = open_park()
+  tab.type("Your phrase", "the zebr")
+  expect tab.texts(css(".suggestion span")) == ["zebra", "zebras"]
+  expect tab.texts(css(".suggestion small")) == ["too high", "too high"]
+  tab.press("down")
+  tab.press("enter")
+  expect tab.value("Your phrase") == "the zebra " and not tab.is_visible("Skip to the end")
+}
+
+test "Enter rides what was typed, and puts the suggestions away" {
+  tab = open_park()
+  tab.type("Your phrase", "wild horse")
+  expect tab.is_visible(role(:option, "horses"))
+  tab.press("enter")
+  expect tab.value("Your phrase") == "wild horse" and tab.is_visible("Skip to the end")
+  expect not tab.is_visible(role(:option, "horses"))
+}
+
+test "the word list is searched, and a word from it is added to the phrase" {
+  tab = open_park()
+  tab.type("Your phrase", "the")
+  tab.click("Word list")
+  tab.type("Search the words", "zebras")
+  expect tab.texts(css("tbody td")) == ["zebras", "6", "Z", "A", "2"]
+  tab.click("Add zebras")
+  expect tab.value("Your phrase") == "the zebras" and tab.is_focused("Your phrase")
+}
+
+test "the word list can leave out what the car couldn't clear" {
+  tab = open_park()
+  tab.type("Your phrase", "the")
+  tab.click("Word list")
+  tab.type("Search the words", "panda")
+  expect tab.texts(css(".pick")) == ["panda", "pandas"]
+  tab.click("Only words that the car could clear next")
+  expect tab.texts(css(".pick")) == ["panda"]
+}
