@@ -1,4 +1,5 @@
 // The page's state: the phrase that's being built, and the car's trip along it.
+import router
 import ./queue
 import ./rules/layout { Layout }
 import ./rules/phrase
@@ -8,7 +9,10 @@ import ./rules/ride { Ride }
 // A hidden tab gets no frames, so a longer gap between two of them counts as this many seconds.
 const longest_frame = 0.25
 
-pub var text = "wild goose chase"
+// This is room for the longest phrase with its spaces, and for some overflow to trim.
+pub const longest_text = 80
+
+pub var text = first_text()
 pub var shows_reach = false
 
 // A trip is always of the phrase that's on show, since changing the phrase ends it.
@@ -28,6 +32,11 @@ live has_verdict = @trip is some(current) and @seconds >= current.verdict_time()
 pub live finished: Ride? = if @has_verdict { @trip?.ride } else { none }
 pub live is_pleased = @finished is some(tried) and queue.rider.request.is_met_by(tried)
 
+fn first_text() -> Text {
+  shared = router.query("ride") else return "wild goose chase"
+  phrase.words_in(shared.first_bytes(longest_text)).join(" ")
+}
+
 pub fn set_text(typed: Str) {
   @text = typed
   @trip = none
@@ -35,7 +44,7 @@ pub fn set_text(typed: Str) {
 
 // A trip counts only for the rider who took it.
 pub fn call_rider(position: Size) {
-  if position == queue.number { return }
+  if queue.is_turn_of(position) { return }
   queue.call(position)
   @trip = none
 }

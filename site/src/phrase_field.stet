@@ -20,7 +20,7 @@ pub view PhraseField() {
       aria-controls={@list.id}
       aria-activedescendant={@list.active_id}
       placeholder="Type a phrase"
-      maxlength="80"
+      maxlength={park.longest_text}
       autocomplete="off"
       autocapitalize="none"
       spellcheck="false"

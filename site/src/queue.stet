@@ -1,8 +1,11 @@
 // The page's state for the riders: whose turn it is, and who has been pleased.
 import json { Json }
+import router
 import storage
+import widgets/toasts
+import ./rules/dares
 import ./rules/ride { Ride }
-import ./rules/riders
+import ./rules/riders { Rider }
 
 // The phrase that last pleased each rider, by their number in the queue.
 data Progress { answers: Map<Int, Text> = Map() }
@@ -13,8 +16,20 @@ live progress = storage.slot("alphabet-coaster", Progress {})
 pub var number: Size = first_waiting(0)
 pub var hints_given = 0
 
-pub live rider = riders.rider_at(@number)
+// A friend who sent a dare goes ahead of the queue.
+var friend: Rider? = dares.rider_for(router.query("dare") else "")
+
+pub live rider = @friend else riders.rider_at(@number)
+pub live saved_answer: Text? = if @friend is none { answer_for(@number) } else { none }
 pub live pleased_count = @progress.value.answers.size
+
+task warn_of_damaged_dare {
+  if router.query("dare") is not none and @friend is none {
+    toasts.show("That dare's link is damaged, so here's the usual queue.", kind: :warning)
+  }
+}
+
+pub fn is_turn_of(position: Size) -> Bool { @friend is none and @number == position }
 
 pub fn answer_for(position: Size) -> Text? { @progress.value.answers.get(position) }
 
@@ -27,6 +42,7 @@ pub fn first_waiting(from: Size) -> Size {
 
 pub fn call(position: Size) {
   @number = position
+  @friend = none
   @hints_given = 0
 }
 
@@ -34,7 +50,7 @@ pub fn give_hint() { @hints_given += 1 }
 
 // Remembers a ride, if it's what the current rider asked for.
 pub fn judge(ride: Ride) {
-  if not @rider.request.is_met_by(ride) { return }
+  if @friend is not none or not @rider.request.is_met_by(ride) { return }
   position = copy @number
   answer = ride.phrase.text()
   @progress.change(it => it.answers[position] = copy answer)

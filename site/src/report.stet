@@ -4,6 +4,7 @@ import ./rules/drops
 import ./rules/playback { Playback }
 import ./rules/ride { Ride }
 import ./rules/wording
+import ./sharing { ShareButtons }
 import ./souvenir { SaveButton, Souvenir }
 
 pub view Report() {
@@ -31,7 +32,7 @@ view Outcome(trip: Playback) {
     } else {
       <Figures ride={trip.ride}/>
     }
-    <div class="keepsakes"><SaveButton trip={trip}/></div>
+    <div class="keepsakes"><SaveButton trip={trip}/><ShareButtons ride={trip.ride}/></div>
   </div>
 }
 

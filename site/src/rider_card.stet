@@ -46,7 +46,7 @@ view Offers() {
   live words = queue.rider.request.source.phrase.words
 
   fn call_next() {
-    park.call_rider(queue.first_waiting(queue.number + 1))
+    park.call_rider(queue.first_waiting(queue.number))
     Window.focus("phrase")
   }
 
@@ -55,7 +55,7 @@ view Offers() {
       <button class="small next" on.click={call_next()}>
         "Next rider"<Icon name={icons.arrow_right}/>
       </button>
-    } else if queue.answer_for(queue.number) is some(answer) {
+    } else if queue.saved_answer is some(answer) {
       <button class="small" on.click={park.set_text(answer)}>"Rebuild “{answer}”"</button>
     } else {
       <button
@@ -92,7 +92,7 @@ view Queue() {
         class="plain"
         class.done={is_done}
         aria-label="Rider {position + 1}{if is_done { ", pleased" } else { "" }}"
-        aria-pressed={position == queue.number}
+        aria-pressed={queue.is_turn_of(position)}
         on.click={park.call_rider(position)}
       >
         {riders.face_at(position)}

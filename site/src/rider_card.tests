@@ -104,3 +104,11 @@ test "progress that can't be read starts afresh" {
   tab.reload()
   expect name(tab) == ["Pip"] and tally(tab) == ["0 happy riders"]
 }
+
+test "the queue moves on even if progress can't be saved" {
+  tab = open_park()
+  tab.set_storage_full(true)
+  ride_to_the_end(tab, "zebra")
+  tab.click("Next rider")
+  expect name(tab) == ["Zed"]
+}

@@ -1,0 +1,39 @@
+// Buttons that copy a link to a ride, or to a dare that's made from it.
+import browser
+import icons { Icon }
+import widgets/toasts
+import ./rules/dares
+import ./rules/ride { Ride }
+
+pub view ShareButtons(ride: Ride) {
+  <button
+    class="small"
+    on.click={await copy_link("ride={ride.phrase.words.join("-")}", "Copied a link to this ride.")}
+  >
+    <Icon name={icons.link}/>
+    "Copy link"
+  </button>
+  if ride.is_home() {
+    <button
+      class="small"
+      on.click={
+        await copy_link(
+          "dare={dares.code_for(ride.phrase)}",
+          "Copied a link that dares a friend to match this ride.",
+        )
+      }
+    >
+      <Icon name={icons.swords}/>
+      "Dare a friend"
+    </button>
+  }
+}
+
+fn copy_link(take query: Text, take notice: Text) {
+  link = "{window.location.origin}{window.location.pathname}?{query}"
+  if await Clipboard.write(link) {
+    toasts.show(notice, kind: :success)
+  } else {
+    toasts.show("This browser wouldn't copy the link, so here it is: {link}", duration: 0s)
+  }
+}

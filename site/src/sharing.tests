@@ -1,0 +1,52 @@
+import test_tabs { BrowserTab, becomes_true, css }
+import ./visitor { open_park, ride_to_the_end }
+
+with test_tabs
+
+// Presses a button, and returns the address that it copied, without its site.
+fn copied_by(tab: BrowserTab, button: Str) -> Text {
+  tab.click(button)
+  expect becomes_true(2s, () => tab.copied() is not none)
+  link = tab.copied() else panic("nothing was copied")
+  "/?{link.cut('?').1 else panic("the link has no query")}"
+}
+
+test "a link opens the same ride" {
+  tab = open_park()
+  ride_to_the_end(tab, "The lazy dog!")
+  expect not tab.is_visible("Dare a friend")
+  tab.visit(copied_by(tab, "Copy link"))
+  expect tab.value("Your phrase") == "the lazy dog"
+}
+
+test "a dare asks for what its ride did, and doesn't count as one of the queue" {
+  tab = open_park()
+  ride_to_the_end(tab, "wild goose chases")
+  address = copied_by(tab, "Dare a friend")
+  expect not address.contains("goose")
+
+  tab.visit(address)
+  expect tab.texts(css(".rider h2")) == ["A friend"]
+  expect tab.texts(css(".wish")) == [
+    "Exactly 3 big drops",
+    "A gentle finish, under 40 km/h",
+    "A hilltop crawl, under 25 km/h",
+    "At least 15 letters",
+  ]
+  ride_to_the_end(tab, "wild goose chases")
+  expect tab.texts(css(".tally")) == ["0 happy riders"]
+  tab.click("Next rider")
+  expect tab.texts(css(".rider h2")) == ["Pip"] and tab.count(css(".report h2")) == 0
+}
+
+test "a dare that nobody could meet is turned away" {
+  // This is "maze", which stalls.
+  tab = open_park("/?dare=6d617a65")
+  expect tab.texts(css(".rider h2")) == ["Pip"]
+  expect tab.has_text(css(".toast"), "That dare's link is damaged")
+}
+
+test "a link with an enormous phrase is cut short" {
+  tab = open_park("/?ride={"zebra-".repeat(500)}")
+  expect tab.value("Your phrase").size <= 80 and tab.is_disabled("Ride")
+}
