@@ -3,6 +3,7 @@ import ./builder { Builder }
 import ./queue
 import ./report { Report }
 import ./rider_card { RiderCard }
+import ./sound { SoundButton }
 import ./stage { Stage }
 
 view Page() {
@@ -10,6 +11,7 @@ view Page() {
     <header>
       <h1>"The " <span>"Alphabet"</span> " Coaster"</h1>
       <p class="tally wide-only">{queue.pleased_count.with_noun("happy rider", "happy riders")}</p>
+      <SoundButton/>
     </header>
     <Stage/>
     <div class="desk">

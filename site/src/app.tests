@@ -78,3 +78,11 @@ test "pressing Ride again starts over from the station" {
   wait(2s)
   expect tab.texts(css(".speed")) == ["Up we go…"]
 }
+
+test "the sound stays off after a reload" {
+  tab = open_park()
+  expect tab.attribute("Mute", "aria-pressed") == "false"
+  tab.click("Mute")
+  tab.reload()
+  expect tab.attribute("Mute", "aria-pressed") == "true"
+}

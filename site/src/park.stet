@@ -2,9 +2,11 @@
 import router
 import ./queue
 import ./rules/layout { Layout }
+import ./rules/music
 import ./rules/phrase
 import ./rules/playback { Playback }
 import ./rules/ride { Ride }
+import ./sound
 
 // A hidden tab gets no frames, so a longer gap between two of them counts as this many seconds.
 const longest_frame = 0.25
@@ -54,6 +56,7 @@ pub fn set_shows_reach(is_on: Bool) { @shows_reach = is_on }
 pub fn send_car() {
   @trip = Playback(Ride.of(@text) else return)
   @seconds = 0.0
+  sound.wake()
 }
 
 pub fn skip_to_end() { advance_to(F64.infinity()) }
@@ -64,7 +67,9 @@ task keep_time {
   var last_frame = await Window.next_frame()
   loop {
     now = await Window.next_frame()
-    advance_to(@seconds + min((now - last_frame) / 1000.0, longest_frame))
+    time = @seconds + min((now - last_frame) / 1000.0, longest_frame)
+    for cue in music.cues_between(@trip else return, @seconds, time) { sound.play(cue) }
+    advance_to(time)
     last_frame = now
   }
 }

@@ -31,28 +31,35 @@ pub view Stage() {
   </div>
 }
 
+// For someone who has asked for less motion, nothing moves but the car.
 fn animate(canvas: HTMLCanvasElement) {
   pen = canvas.get_context("2d") else return
-  var eye: Camera? = none, last_frame = await Window.next_frame()
+  var eye: Camera? = none, clock = 0.0, seconds_pleased = 0.0
+  var last_frame = await Window.next_frame()
   loop {
     now = await Window.next_frame()
     is_calm = Window.matches_media("(prefers-reduced-motion: reduce)")
-    wanted = aim(fit(canvas, pen), is_calm)
-    share = if is_calm { 1.0 } else { 1.0 - ((last_frame - now) / 1000.0 / camera_lag).exp() }
-    moved = (eye else wanted).toward(wanted, share)
-    current_scene().draw(pen, moved, park.layout, if is_calm { 0.0 } else { now / 1000.0 })
-    eye = moved
+    elapsed = if is_calm { 0.0 } else { (now - last_frame) / 1000.0 }
     last_frame = now
+    clock += elapsed
+    seconds_pleased = if park.is_pleased { seconds_pleased + elapsed } else { 0.0 }
+
+    wanted = aim(fit(canvas, pen), is_calm)
+    share = if is_calm { 1.0 } else { 1.0 - (-elapsed / camera_lag).exp() }
+    moved = (eye else wanted).toward(wanted, share)
+    current_scene(seconds_pleased).draw(pen, moved, park.layout, clock)
+    eye = moved
   }
 }
 
-fn current_scene() -> Scene {
+fn current_scene(seconds_pleased: F64) -> Scene {
   var shown = match park.trip {
     some(trip) => Scene.during(trip, park.seconds, queue.rider.face)
     none => Scene { face: queue.rider.face }
   }
 
   if park.shows_reach { shown.reach_end = F64.infinity() }
+  shown.seconds_of_fireworks = seconds_pleased
   shown
 }
 

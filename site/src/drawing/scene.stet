@@ -5,6 +5,7 @@ import ../rules/layout { Layout }
 import ../rules/playback { Car, Playback }
 import ./car
 import ./coaster
+import ./fireworks
 import ./paint { Pen }
 import ./scenery
 
@@ -15,6 +16,7 @@ pub data Scene {
   reached: F64 = -1.0,
   reach_end: F64 = 0.0,
   obstacle: Int? = none,
+  seconds_of_fireworks: F64 = 0.0,
 }
 
 pub fn Scene.during(trip: Playback, seconds: F64, face: Str) -> Scene {
@@ -35,6 +37,7 @@ pub fn Scene.during(trip: Playback, seconds: F64, face: Str) -> Scene {
 pub fn Scene.draw(self, pen: Pen, camera: Camera, shown: Layout, clock: F64) {
   pen.line_join = :round
   scenery.draw(pen, camera, clock)
+  fireworks.draw(pen, camera.frame, @seconds_of_fireworks)
   coaster.draw_structure(pen, camera, shown)
   coaster.draw_ruler(pen, camera)
   car.draw_reach(pen, camera, shown, @reach_end)
