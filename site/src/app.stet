@@ -1,5 +1,6 @@
 import widgets/toasts
 import ./builder { Builder }
+import ./help { HelpButton }
 import ./queue
 import ./report { Report }
 import ./rider_card { RiderCard }
@@ -12,6 +13,7 @@ view Page() {
       <h1>"The " <span>"Alphabet"</span> " Coaster"</h1>
       <p class="tally wide-only">{queue.pleased_count.with_noun("happy rider", "happy riders")}</p>
       <SoundButton/>
+      <HelpButton/>
     </header>
     <Stage/>
     <div class="desk">

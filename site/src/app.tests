@@ -86,3 +86,26 @@ test "the sound stays off after a reload" {
   tab.reload()
   expect tab.attribute("Mute", "aria-pressed") == "true"
 }
+
+test "the help opens and closes" {
+  tab = open_park()
+  tab.click("How it works")
+  expect tab.has_text(css("dialog"), "falls 10 levels or more")
+  tab.click("Got it")
+  expect tab.count(css("dialog")) == 0
+}
+
+test "the page fits a phone, even with the longest phrase" {
+  tab = open_park()
+  tab.resize(340, 700)
+  tab.click("Rider 12")
+  ride_to_the_end(tab, "young dragons breathe fire again")
+  expect not tab.overflows_horizontally(css("html"))
+  tab.type("Your phrase", "w".repeat(80))
+  expect not tab.overflows_horizontally(css("html"))
+}
+
+test "nothing that's pressed at random breaks the page" {
+  set_time_limit(120s)
+  open_park().run_random_steps(60)
+}

@@ -1,0 +1,102 @@
+// These read the drawings back, at places that were worked out by hand.
+import test_tabs { BrowserTab, TestColor, css, wait }
+import ./visitor { open_park, ride_to_the_end }
+
+with test_tabs
+
+const stage = css(".stage canvas")
+
+const pink = TestColor { r: 255, g: 122, b: 138, a: 255 }
+const mint = TestColor { r: 79, g: 227, b: 193, a: 255 }
+const gray = TestColor { r: 141, g: 135, b: 171, a: 255 }
+const red = TestColor { r: 240, g: 67, b: 90, a: 255 }
+const gold = TestColor { r: 255, g: 209, b: 102, a: 255 }
+
+// With less motion the camera stays still, on a canvas of 1280 by 440.
+fn open_still_park() -> BrowserTab {
+  tab = open_park()
+  tab.resize(1280, 800)
+  tab.set_reduced_motion(true)
+  tab
+}
+
+// Seven letters, the lift, the stations and the margins are 14.4 letters wide. A level is 13.2
+// pixels, and the ground is 396 down.
+fn color_near(
+  tab: BrowserTab,
+  place: F64,
+  level: F64,
+  right: F64 = 0.0,
+  up: F64 = 0.0,
+) -> TestColor {
+  tab.color_at(stage, (place + 5.7) * 1280.0 / 14.4 + right, 396.0 - level * 13.2 - up)
+}
+
+// Which of the seven signs are filled with their word's color, beside the letter itself.
+fn lit_signs(tab: BrowserTab, levels: [F64]) -> List<Bool> {
+  List.filled_by(
+    7,
+    i => color_near(tab, F64(i), levels[i], right: -9.0, up: -4.0)
+      == if i < 3 { pink } else { mint },
+  )
+}
+
+test "the rail is drawn at its letters' height, and is gray for a word that isn't listed" {
+  tab = open_still_park()
+  tab.type("Your phrase", "the moon")
+  wait(1s)
+  expect color_near(tab, 4.5, 14.0) == mint and color_near(tab, 4.5, 15.0) != mint
+
+  tab.type("Your phrase", "the mooz")
+  wait(1s)
+  expect color_near(tab, 4.5, 14.0) == gray
+}
+
+test "the car pauses on the first letter, and ends up at home" {
+  tab = open_still_park()
+  tab.type("Your phrase", "the moon")
+  tab.click("Ride")
+  wait(3200ms)
+  expect color_near(tab, 0.0, 19.0, up: 17.0) == red
+  tab.click("Skip to the end")
+  wait(1s)
+  expect color_near(tab, 0.0, 19.0, up: 17.0) != red
+    and color_near(tab, 7.47, 13.0, up: 17.0) == red
+  expect lit_signs(tab, [19.0, 7.0, 4.0, 12.0, 14.0, 14.0, 13.0]) == List.filled(7, true)
+}
+
+test "only the letters that the car got to are lit" {
+  tab = open_still_park()
+  ride_to_the_end(tab, "the lazy")
+  wait(1s)
+  expect lit_signs(tab, [19.0, 7.0, 4.0, 11.0, 0.0, 25.0, 24.0])[..4] == [true, true, true, true]
+  expect lit_signs(tab, [19.0, 7.0, 4.0, 11.0, 0.0, 25.0, 24.0])[5..] == [false, false]
+}
+
+test "the reach line falls a level in four letters, and shows only when it's asked for" {
+  tab = open_still_park()
+  tab.type("Your phrase", "the moon")
+  wait(1s)
+
+  // The line is dashed, so this looks along a few pixels of it.
+  expect not has_gold_at(tab, 4.0, 18.0)
+  tab.click("Show the car's reach")
+  wait(1s)
+  expect has_gold_at(tab, 4.0, 18.0) and not has_gold_at(tab, 4.0, 19.0)
+}
+
+fn has_gold_at(tab: BrowserTab, place: F64, level: F64) -> Bool {
+  [-4.0, 0.0, 4.0].any(right => color_near(tab, place, level, right: right) == gold)
+}
+
+test "the picture shows the track that was ridden" {
+  tab = open_still_park()
+  ride_to_the_end(tab, "the moon")
+  tab.click("Enlarge the picture")
+  wait(1s)
+
+  // Inside its border of 24, the picture has 80 units to a letter and 15 to a level.
+  picture = css("dialog canvas")
+  scale = tab.bounding_box(picture).width / 1200.0
+  expect tab.color_at(picture, (24.0 + 10.2 * 80.0) * scale, (474.0 - 14.0 * 15.0) * scale) == mint
+}
