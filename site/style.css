@@ -46,17 +46,20 @@ h1 span { color: var(--gold) }
 .desk {
   display: grid;
   grid-template-columns: minmax(0, 3fr) minmax(0, 2fr);
-  align-items: start;
-  gap: 1.5rem;
+  grid-template-rows: auto 1fr;
+  grid-template-areas: "builder rider" "report rider";
+  gap: 0.75rem 1.25rem;
   max-width: 78rem;
   margin: 0 auto;
   padding: 0.5rem 1.25rem 1rem;
 }
 
-.workshop { display: grid; gap: 0.75rem }
-
 @media (max-width: 56rem) {
-  .desk { grid-template-columns: minmax(0, 1fr); gap: 1rem; padding-inline: 0.75rem }
+  .desk {
+    grid-template: "builder" "rider" "report" / minmax(0, 1fr);
+    padding-inline: 0.75rem;
+  }
+
   main > header { padding-inline: 0.75rem }
   h1 { font-size: 1.15rem }
 }

@@ -17,11 +17,9 @@ view Page() {
     </header>
     <Stage/>
     <div class="desk">
-      <section class="workshop" aria-label="Your ride">
-        <Builder/>
-        <Report/>
-      </section>
+      <Builder/>
       <RiderCard/>
+      <Report/>
     </div>
     <toasts.ToastList/>
   </main>

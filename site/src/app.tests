@@ -42,13 +42,10 @@ test "a phrase that starts uphill, or runs out of energy, gets its own advice" {
 test "a phrase that can't be built can't be ridden" {
   tab = open_park()
   for (text, note) in [
-    ("", "Type a phrase. A is on the ground, and Z is the highest peak."),
+    ("", "A is the lowest, and Z the highest."),
     ("wild gooze", "“gooze” isn't in the word list."),
     ("I", "A ride needs at least 2 letters."),
-    (
-      "zebra zebra zebra zebra zebra zebra zoo",
-      "That's 1 letter too many. The park has room for 32.",
-    ),
+    ("zebra zebra zebra zebra zebra zebra zoo", "That's 1 letter over the limit of 32."),
   ] {
     tab.type("Your phrase", text)
     tab.press("enter")

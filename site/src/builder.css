@@ -1,4 +1,4 @@
-.builder { display: grid; gap: 0.5rem; max-width: none }
+.builder { grid-area: builder; display: grid; gap: 0.5rem; max-width: none }
 
 .phrase { display: grid; grid-template-columns: minmax(0, 1fr) auto; gap: 0.6rem }
 
@@ -15,3 +15,9 @@
 .notes p { flex: 1 1 13rem }
 .notes label { margin: 0; color: inherit; font-weight: normal }
 .problem { color: var(--rose); overflow-wrap: anywhere }
+
+@media (max-width: 30rem) {
+  .phrase button { padding-inline: 0.8rem; font-size: 1rem }
+  .notes { justify-content: space-between }
+  .notes p { flex-basis: 100% }
+}

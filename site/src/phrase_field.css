@@ -1,7 +1,7 @@
 input {
   width: 100%;
   height: 3.25rem;
-  padding-inline: 1rem;
+  padding-inline: min(1rem, 2.5vw);
   background: var(--card);
   font: 800 clamp(1.05rem, 2.2vw, 1.45rem) var(--font-heading);
   letter-spacing: 0.03em;

@@ -1,4 +1,5 @@
 .report {
+  grid-area: report;
   display: flex;
   flex-wrap: wrap;
   align-items: center;
@@ -23,3 +24,8 @@ h2.stalled { color: var(--rose) }
 .figures div { display: block }
 dt { color: var(--muted-foreground); font-size: 0.8rem }
 dd { font: 800 1rem var(--font-heading) }
+
+@media (max-width: 30rem) {
+  .figures { justify-content: space-between; column-gap: 0.5rem }
+  dd { font-size: 0.9rem }
+}

@@ -8,7 +8,10 @@ import ./sharing { ShareButtons }
 import ./souvenir { SaveButton, Souvenir }
 
 pub view Report() {
-  <div class="report" aria-live="polite">
+  <div class="report">
+    <p class="sr-only" role="status">
+      if park.finished is some(ride) { {wording.headline(ride)} }
+    </p>
     if park.finished is not none and park.trip is some(trip) {
       <Outcome trip={trip}/>
       <Souvenir trip={trip}/>

@@ -1,5 +1,7 @@
 .rider {
+  grid-area: rider;
   display: grid;
+  grid-template-rows: auto 1fr;
   gap: 0.6rem;
   padding: 0.8rem 1rem 0.6rem;
   border: 1px solid var(--border);
@@ -15,6 +17,14 @@
 h2 { font: 800 1.1rem var(--font-heading) }
 .remark { color: var(--muted-foreground); font-style: italic; line-height: 1.3 }
 
+h3 {
+  margin-bottom: 0.2rem;
+  color: var(--muted-foreground);
+  font-size: 0.7rem;
+  letter-spacing: 0.1em;
+  text-transform: uppercase;
+}
+
 .wishes { display: grid; gap: 0.15rem; padding: 0; list-style: none }
 .wishes li { display: flex; align-items: center; gap: 0.5rem; margin: 0 }
 .wishes :global(svg) { flex: none; color: var(--gold) }
@@ -25,7 +35,9 @@ h2 { font: 800 1.1rem var(--font-heading) }
 
 .offers { display: flex; align-items: center; gap: 0.75rem }
 .offers button { flex-shrink: 0; max-width: 100%; white-space: normal }
-.next { background: var(--mint); color: var(--night); font-weight: 700 }
+
+/* It's away from where Hint appears, so that a double click doesn't spoil the next puzzle. */
+.next { margin-left: auto; background: var(--mint); color: var(--night); font-weight: 700 }
 .hint { color: var(--gold); letter-spacing: 0.06em }
 
 nav {

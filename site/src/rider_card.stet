@@ -17,9 +17,12 @@ pub view RiderCard() {
         <p class="remark" aria-live="polite">"“{wording.remark(queue.rider, park.finished)}”"</p>
       </div>
     </div>
-    <ul class="wishes" aria-label="Wishes">
-      for i, wish in @request.wishes key i { <WishRow wish={wish}/> }
-    </ul>
+    <div>
+      <h3>"Asks for"</h3>
+      <ul class="wishes">
+        for i, wish in @request.wishes key i { <WishRow wish={wish}/> }
+      </ul>
+    </div>
     <Offers/>
     <Queue/>
   </section>

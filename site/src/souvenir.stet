@@ -8,18 +8,20 @@ import ./queue
 import ./rules/playback { Playback }
 import ./rules/wording
 
-// The picture has this many pixels for each unit that it's drawn in.
-const sharpness = 1.5
+// These are pixels for each unit that the picture is drawn in. A browser shrinks a large canvas
+// coarsely, so the thumbnail is drawn small.
+const full_scale = 1.5
+const thumbnail_scale = 0.35
 
 pub view Souvenir(trip: Playback) {
   var is_enlarged = false
 
   <button class="plain thumbnail" aria-label="Enlarge the picture" on.click={@is_enlarged = true}>
-    <Picture trip={trip}/>
+    <Picture trip={trip} scale={thumbnail_scale}/>
   </button>
   if @is_enlarged {
     <dialog.Dialog class="enlarged" aria-label="Your picture" on.close={@is_enlarged = false}>
-      <Picture trip={trip}/>
+      <Picture trip={trip} scale={full_scale}/>
       <footer>
         <SaveButton trip={trip}/>
         <button class="small" on.click={@is_enlarged = false}>"Close"</button>
@@ -29,32 +31,33 @@ pub view Souvenir(trip: Playback) {
 }
 
 pub view SaveButton(trip: Playback) {
-  <button class="small" on.click={await save("{trip.ride.phrase.words.join("-")}.png")}>
+  <button class="small" on.click={await save(trip)}>
     <Icon name={icons.download}/>
     "Save picture"
   </button>
 }
 
-view Picture(trip: Playback) {
+view Picture(trip: Playback, scale: F64) {
   <canvas
     class="postcard"
-    width={postcard.width * sharpness}
-    height={postcard.height * sharpness}
     role="img"
     aria-label={wording.souvenir(trip.ride, queue.rider)}
-    on.mount={develop(element, trip)}
+    on.mount={develop(element, trip, scale)}
   ></canvas>
 }
 
-fn develop(canvas: HTMLCanvasElement, trip: Playback) {
+fn develop(canvas: HTMLCanvasElement, trip: Playback, scale: F64) {
+  canvas.width = postcard.width * scale
+  canvas.height = postcard.height * scale
   pen = canvas.get_context("2d") else return
-  pen.scale(sharpness, sharpness)
+  pen.scale(scale, scale)
   postcard.draw(pen, trip, queue.rider)
 }
 
-fn save(take name: Text) {
-  canvas = document.element("canvas.postcard")
+fn save(take trip: Playback) {
+  canvas = document.create_element("canvas")
+  develop(canvas, trip, full_scale)
   picture = await canvas.blob("image/png")
     else return toasts.show("This browser couldn't make the picture.", kind: :error)
-  Files.download(File([picture], name, type: "image/png"))
+  Files.download(File([picture], "{trip.ride.phrase.words.join("-")}.png", type: "image/png"))
 }

@@ -32,7 +32,7 @@ pub view WordList(on.pick: Text, on.close) {
     .filter(word => not @is_narrowed or suggestions.fit_after(@before, word) == :fits)
     .map(word => entry_for(word))
   live columns = [
-    column("word", "Word"),
+    column("word", "Word", width: 210),
     column("size", "Letters", numeric: true, searchable: false),
     column("highest", "Highest", searchable: false),
     column("lowest", "Lowest", searchable: false),

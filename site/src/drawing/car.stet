@@ -76,10 +76,9 @@ pub fn draw_reach(pen: Pen, camera: Camera, shown: Layout, until: F64) {
   pen.set_line_dash([7.0, 5.0])
   stroke(pen, 2.0, gold)
   pen.set_line_dash(List<F64>())
-  if end * camera.across > 170.0 {
-    middle = 100.0 / camera.across
-    y = camera.y(release - middle / per_level) - 14.0
-    paint.write(pen, "the car's reach", camera.x(middle), y, 11.0, gold)
+  if end * camera.across > 90.0 {
+    y = camera.y(release - end / per_level) - 14.0
+    paint.tag(pen, "reach", camera.x(end) - 36.0, y, 11.0, gold)
   }
 }
 

@@ -10,10 +10,11 @@ import ./run
 
 pub fn problem(found: Problem) -> Text {
   match found {
-    :empty => "Type a phrase. A is on the ground, and Z is the highest peak."
+    :empty => "A is the lowest, and Z the highest."
     :unlisted(word) => "“{word}” isn't in the word list."
     :too_short => "A ride needs at least {phrase.fewest_letters} letters."
-    :too_long(excess) => "That's {excess.with_noun("letter", "letters")} too many. The park has room for {phrase.most_letters}."
+    :too_long(excess) =>
+      "That's {excess.with_noun("letter", "letters")} over the limit of {phrase.most_letters}."
   }
 }
 
