@@ -12,7 +12,7 @@ pub const letters_a_level = 4
 pub const friction = level_height / (letters_a_level * span)
 
 // A car that has rolled back would rock for minutes, so its brakes tighten at each later turn.
-const safety_brakes = 8 * friction
+const safety_brakes = 24 * friction
 
 // A station's brakes stop any car within this many points.
 const braking_length = 48
@@ -161,10 +161,17 @@ fn Run.swing(edit self, heading: Heading, drag: Int, stall: Int) -> Bool {
   claim if result { @latest().energy < old @latest().energy } else { @latest() == old @latest() }
 
   start = @latest()
-  while track.lift_foot <= @latest().point + heading <= stall and @advance(heading, drag) {
+  while track.lift_foot <= @latest().point + heading <= stall
+      and @advance(heading, @drag_toward(heading, drag)) {
     invariant @latest() == start or @latest().energy < start.energy
     decreases @latest().energy
   }
 
   @latest() != start
+}
+
+// The brakes let go on the way down, so that a car isn't left hanging on a steep slope.
+fn Run.drag_toward(self, heading: Heading, braked: Int) -> Int {
+  point = @latest().point
+  if @track.height(point + heading) < @track.height(point) { friction } else { braked }
 }

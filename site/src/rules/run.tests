@@ -43,3 +43,13 @@ test "the car stays on the track, and soon comes to rest" (first: Level, rest: L
   expect run.marks.all(mark => track.first_point < mark.point < run.track.last_point())
   expect run.marks.size < 3 * (run.track.last_point() - track.first_point)
 }
+
+test "a car that has rolled back comes to rest where the track is nearly level" (
+  first: Level,
+  rest: List<Level>,
+) {
+  run = Run(Track { levels: [first] + rest })
+  if run.is_home() { return }
+  (point, height) = (run.latest().point, run.latest().energy)
+  for beside in [point - 1, point + 1] { expect height - run.track.height(beside) <= friction }
+}
