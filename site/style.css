@@ -19,7 +19,9 @@
   --secondary: #2e2563;
   --muted-foreground: #bdb4de;
   --border: #3d3378;
-  --input: #8074bd;
+  --input: #8d81c9;
+  --sidebar: var(--night);
+  --primary-text: var(--gold);
   --primary: var(--gold);
   --primary-foreground: var(--night);
   --radius: 10px;
