@@ -3,7 +3,7 @@
 @palette { color: #ffd166 }
 
 /* It's always dusk at the fair. These match the colors in src/drawing/paint.stet. */
-:root, .dark {
+.dark {
   --night: #17123a;
   --cream: #fff3dc;
   --gold: #ffd166;
@@ -20,7 +20,6 @@
   --muted-foreground: #bdb4de;
   --border: #3d3378;
   --input: #8d81c9;
-  --sidebar: var(--night);
   --primary-text: var(--gold);
   --primary: var(--gold);
   --primary-foreground: var(--night);

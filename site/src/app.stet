@@ -8,7 +8,7 @@ import ./sound { SoundButton }
 import ./stage { Stage }
 
 view Page() {
-  <main class="dark">
+  <main>
     <header>
       <h1>"The " <span>"Alphabet"</span> " Coaster"</h1>
       <p class="tally wide-only">{queue.pleased_count.with_noun("happy rider", "happy riders")}</p>

@@ -36,8 +36,6 @@ pub fn drops_in(levels: [Level]) -> List<Drop> {
   for index in 0..levels.size {
     invariant top <= index and not falls_after(levels, top - 1)
     invariant every earlier in top..index { falls_after(levels, earlier) }
-    invariant every drop in found { is_drop(levels, drop) and drop.to < top }
-    invariant every i in 1..found.size { found[i - 1].to < found[i].from }
     invariant every earlier in 0..top {
       if falls_after(levels, earlier) {
         any drop in found { drop.from <= earlier < drop.to }

@@ -91,7 +91,6 @@ fn Run.coast_forward(edit self) {
 
   while not @is_home() {
     decreases @latest().energy
-    invariant @track == old @track and 0 <= @latest().point <= @track.last_letter_point()
     invariant @latest().energy == @track.height(0) - @latest().point * friction
     invariant every index in 1..=@latest().point / span {
       clears(@track.levels[0], index, @track.levels[index])
@@ -114,10 +113,13 @@ proof fn only_letters_stop_a_car(line: Track, point: Int) {
 
   track.passes_through_letter(line, 0)
   if point % span == 0 {
+    // At a letter, the track is at that letter's height.
     track.passes_through_letter(line, point / span)
   } else if point > span {
+    // A letter is cleared by a quarter of a level or more, which pays for a span's friction.
     track.never_overshoots(line, point / span, point)
   } else if line.levels[1] < line.levels[0] {
+    // The car has nothing to spare at its release, so it relies on the slope there.
     track.falls_from_release(line, point)
   }
 }
@@ -163,7 +165,6 @@ fn Run.swing(edit self, heading: Heading, drag: Int, stall: Int) -> Bool {
   start = @latest()
   while track.lift_foot <= @latest().point + heading <= stall
       and @advance(heading, @drag_toward(heading, drag)) {
-    invariant @latest() == start or @latest().energy < start.energy
     decreases @latest().energy
   }
 

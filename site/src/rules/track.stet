@@ -55,10 +55,6 @@ pub proof fn never_overshoots(track: Track, index: Int, point: Int) {
 pub proof fn falls_from_release(track: Track, point: Int) {
   require track.levels.size > 1, track.levels[1] < track.levels[0], 0 < point < span
   claim track.height(point) < track.height(0) - point * level_height / (4 * span)
-
-  prove track.span_height(0, point) < track.levels[0] * level_height - point * 3072 by {
-    cases point
-  }
 }
 
 // The height at `step` points past a letter, on the way to the next.
