@@ -65,12 +65,13 @@ test "the car pauses on the first letter, and ends up at home" {
   expect lit_signs(tab, [19.0, 7.0, 4.0, 12.0, 14.0, 14.0, 13.0]) == List.filled(7, true)
 }
 
-test "only the letters that the car got to are lit" {
+test "only the letters that the car got to are lit, and the one that stopped it is ringed" {
   tab = open_still_park()
   ride_to_the_end(tab, "the lazy")
   wait(1s)
   expect lit_signs(tab, [19.0, 7.0, 4.0, 11.0, 0.0, 25.0, 24.0])[..4] == [true, true, true, true]
   expect lit_signs(tab, [19.0, 7.0, 4.0, 11.0, 0.0, 25.0, 24.0])[5..] == [false, false]
+  expect color_near(tab, 5.0, 25.0, right: -20.0) == red
 }
 
 test "the reach line falls a level in four letters, and shows only when it's asked for" {

@@ -56,23 +56,13 @@ pub fn draw_signs(pen: Pen, camera: Camera, shown: Layout, reached: F64) {
   }
 }
 
-// Each big drop's depth is written beside its steepest stretch.
+// A ride that's squeezed too narrow has no room for these.
 pub fn draw_drop_tags(pen: Pen, camera: Camera, shown: Layout) {
   if camera.across < 24.0 { return }
-  for drop in shown.big_drops {
-    var steepest = drop.from
-    for index in drop.from..drop.to {
-      if fall_after(shown, index) > fall_after(shown, steepest) { steepest = index }
-    }
-
-    place = F64(steepest) + 0.5
-    size = max(11.0 * camera.zoom(), 9.0)
-    paint.tag(pen, "↓{drop.depth}", camera.x(place), camera.y(shown.height_at(place)), size, cream)
+  size = max(11.0 * camera.zoom(), 9.0)
+  for (text, place) in shown.drop_tags() {
+    paint.tag(pen, text, camera.x(place), camera.y(shown.height_at(place)), size, cream)
   }
-}
-
-fn fall_after(shown: Layout, index: Size) -> Int {
-  shown.signs[index].level - shown.signs[index + 1].level
 }
 
 fn color_of(sign: Sign) -> Text {

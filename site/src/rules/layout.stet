@@ -61,3 +61,17 @@ pub fn Layout.height_at(self, place: F64) -> F64 {
   point = exact.floor().to_int_clamped(first_point, @last_point())
   blend(@height(point), @height(point + 1), exact - exact.floor())
 }
+
+// Each big drop's depth, and the place for it, which is the middle of the drop's steepest stretch.
+pub fn Layout.drop_tags(self) -> List<(Text, F64)> {
+  @big_drops.map(drop => {
+    var steepest = drop.from
+    for index in drop.from..drop.to {
+      if @fall_after(index) > @fall_after(steepest) { steepest = index }
+    }
+
+    ("↓{drop.depth}", F64(steepest) + 0.5)
+  })
+}
+
+fn Layout.fall_after(self, index: Size) -> Int { @signs[index].level - @signs[index + 1].level }

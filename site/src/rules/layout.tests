@@ -20,3 +20,8 @@ test "the drawn track meets each letter, and stays between them" (text: Text, sh
     expect F64(min(sign.level, next)) <= between <= F64(max(sign.level, next))
   }
 }
+
+test "each big drop is tagged with its depth, where it's steepest" {
+  expect Layout("young eagle").drop_tags() == [("↓10", 0.5), ("↓20", 2.5)]
+  expect Layout("pond").drop_tags() == [("↓12", 2.5)]
+}

@@ -26,3 +26,7 @@ test "a stall names the word that it's in, at either end of that word" {
     expect headline(tried) == "The car stalled before the {expected}."
   }
 }
+
+test "the speedometer goes by the energy that the car has to spare" {
+  expect caption(Car { stage: :coasting, place: 3.0, energy: 24.25, spare: 7.25 }) == "61 km/h"
+}
