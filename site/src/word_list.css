@@ -1,4 +1,4 @@
-.word-list { width: min(44rem, 100vw - 1.5rem); max-width: none }
+.word-list { width: min(46rem, 100vw - 1.5rem); max-width: none }
 .word-list[open] { display: grid; grid-template-columns: minmax(0, 1fr); gap: 0.75rem }
 .word-list > :global(*) { margin: 0 }
 

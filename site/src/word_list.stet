@@ -32,11 +32,11 @@ pub view WordList(on.pick: Text, on.close) {
     .filter(word => not @is_narrowed or suggestions.fit_after(@before, word) == :fits)
     .map(word => entry_for(word))
   live columns = [
-    column("word", "Word", width: 210),
-    column("size", "Letters", numeric: true, searchable: false),
-    column("highest", "Highest", searchable: false),
-    column("lowest", "Lowest", searchable: false),
-    column("big_drops", "Big drops", numeric: true, searchable: false),
+    column("word", "Word", width: 200),
+    column("size", "Letters", width: 100, numeric: true, searchable: false),
+    column("highest", "Highest", width: 125, searchable: false),
+    column("lowest", "Lowest", width: 100, searchable: false),
+    column("big_drops", "Big drops", width: 120, numeric: true, searchable: false),
   ]
   live table = data_table.table(@entries, entry => entry.word, @columns, is_paged: false)
 
