@@ -34,7 +34,7 @@ pub view WordList(on.pick: Text, on.close) {
   live columns = [
     column("word", "Word", width: 200),
     column("size", "Letters", width: 100, numeric: true, searchable: false),
-    column("highest", "Highest", width: 125, searchable: false),
+    column("highest", "Highest", width: 142, searchable: false),
     column("lowest", "Lowest", width: 100, searchable: false),
     column("big_drops", "Big drops", width: 120, numeric: true, searchable: false),
   ]
