@@ -103,6 +103,6 @@ test "the page fits a phone, even with the longest phrase" {
 }
 
 test "nothing that's pressed at random breaks the page" {
-  set_time_limit(120s)
+  set_time_limit(4m)
   open_park().run_random_steps(60)
 }

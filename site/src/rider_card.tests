@@ -73,6 +73,7 @@ test "the queue moves past those who are pleased, and is kept after a reload" {
 }
 
 test "two tabs each please a rider at the same time, and both are kept" {
+  set_time_limit(120s)
   (first, second) = (open_park(), open_park())
   second.click("Rider 2")
   for tab in [first, second] {

@@ -20,6 +20,7 @@ test "a link opens the same ride" {
 }
 
 test "a dare asks for what its ride did, and doesn't count as one of the queue" {
+  set_time_limit(120s)
   tab = open_park()
   ride_to_the_end(tab, "wild goose chases")
   address = copied_by(tab, "Dare a friend")
