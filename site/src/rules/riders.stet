@@ -25,6 +25,8 @@ pub const regular_count = Regular.all.size
 
 // The same number always gives the same rider, so a saved answer goes on meaning the same thing.
 pub fn rider_at(number: Size) -> Rider {
+  claim terminates
+
   regular = Regular.all.get(number) else return passer_by(number)
   request = request_from(regular.phrase, regular.topics) else panic("a regular's phrase gets home")
   Rider { name: regular.name_shown, face: regular.face, remark: regular.remark, request }
@@ -66,18 +68,28 @@ const endings =
 
 fn stranger_at(number: Size) -> (Text, Text) { strangers[number % strangers.size] }
 
-// Makes up phrases and rides them, until one gets home.
+// About one made-up phrase in six gets home, so nobody is expected to need the last resort.
+const most_tries = 1000
+const last_resort = "young pandas leap back"
+
 fn passer_by(number: Size) -> Rider {
   (name, face) = stranger_at(number)
-  var rng = random.new(number)
+  request = made_up_request(number, most_tries)
+  Rider { name, face, remark: remarks[number % remarks.size], request }
+}
+
+// Makes up phrases and rides them, until one gets home.
+fn made_up_request(seed: Size, tries: Size) -> Request {
+  var rng = random.new(seed)
   var topics = Topic.all.filter(topic => topic != :drops)
   rng.shuffle(edit topics)
   topics.insert(0, :drops)
-  loop {
+  for _ in 0..tries {
     phrase = [openers, creatures, deeds, endings].map(choices => pick(choices, edit rng)).join(" ")
-    request = request_from(phrase, topics[..4]) else continue
-    return Rider { name, face, remark: remarks[number % remarks.size], request }
+    if request_from(phrase, topics[..4]) is some(request) { return request }
   }
+
+  request_from(last_resort, topics[..4]) else panic("the last resort gets home")
 }
 
 fn pick(choices: Str, edit rng: Rng) -> Text {

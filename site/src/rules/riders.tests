@@ -79,3 +79,8 @@ fn line_for(number: Size) -> Text {
 
   "{number} {asked.source.phrase.text()}: {wishes.join(", ")}"
 }
+
+test "a passer-by who runs out of tries still has a request" (seed: Size) {
+  asked = made_up_request(seed, 0)
+  expect asked.source.phrase.text() == last_resort and asked.wishes.size > 0
+}
