@@ -18,9 +18,35 @@ pub fn level_of(byte: u8) -> Level? {
 }
 
 // The height of each letter in order. Spaces and punctuation take up no track.
-pub fn levels_of(text: Str) -> List<Level> { text.bytes.filter_map(level_of) }
+pub fn levels_of(text: Str) -> List<Level> {
+  claim result == heights_in(text)
 
-pub fn letter_at(level: Level) -> Text { "{Char(u8(65 + level))}" }
+  text.bytes.filter_map(level_of)
+}
+
+// One height for each letter, in order, which is how far that letter comes after A.
+pub spec fn heights_in(text: [u8]) -> List<Int> {
+  opaque
+
+  text
+    .filter(byte => byte is 'A'..='Z' | 'a'..='z')
+    .map(letter => Int(letter) - if letter <= 'Z' { Int('A') } else { Int('a') })
+}
+
+pub proof fn heights_follow_on(first: [u8], second: [u8]) {
+  about heights_in(first + second)
+  claim heights_in(first + second) == heights_in(first) + heights_in(second)
+}
+
+pub proof fn case_is_ignored(text: [u8]) {
+  claim heights_in(text.lower_ascii()) == heights_in(text)
+}
+
+pub fn letter_at(level: Level) -> Text {
+  claim result.size == 1 and Int(result[0]) == Int('A') + level
+
+  "{Char(u8(65 + level))}"
+}
 
 expect levels_of("Az, by!") == [0, 25, 1, 24]
 expect levels_of("@[`\{é 7") == []

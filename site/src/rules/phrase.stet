@@ -1,5 +1,5 @@
 // Reading what the player typed as a phrase that can be built.
-import ./letters
+import ./letters { heights_in }
 import ./words
 
 pub const fewest_letters = 2
@@ -9,10 +9,14 @@ pub type Problem = empty | unlisted(word: Text) | too_short | too_long(excess: I
 
 pub type Phrase { pub readonly words: List<Text>, pub readonly levels: List<letters.Level> }
   claim every word in @words { words.is_listed(word) }
-  claim @levels == letters.levels_of(@words.join(" "))
+  claim @levels == heights_in(@words.join(" "))
   claim fewest_letters <= @levels.size <= most_letters
 
 pub fn Phrase.new(text: Str) -> Phrase {
+  claim if succeeds {
+    result.words == words_in(text) and result.levels == heights_in(text)
+  }
+
   typed = words_in(text)
   if typed.is_empty() { fail Problem.empty }
   for word in typed {
@@ -47,16 +51,36 @@ pub fn problem_with(text: Str) -> Problem? {
 // Splits text at spaces and punctuation, in lower case. Any other sign stays in its word, so that
 // "r2d2" or "café" is refused and not quietly built from some of its letters.
 pub fn words_in(text: Str) -> List<Text> {
+  // No letter is lost, added or moved.
+  claim heights_in(result.join(" ")) == heights_in(text)
+
   var found = List<Text>(), word = ""
-  for char in "{text.lower_ascii()} ".chars {
-    if not is_separator(char) {
+  proof letters.case_is_ignored(text)
+  for char in text.lower_ascii().chars {
+    invariant heights_in(found.join(" ")) + heights_in(word) + heights_in(_rest) == heights_in(text)
+
+    if is_separator(char) {
+      proof separators_have_no_height(char)
+      finish_word(edit found, edit word)
+    } else {
       word.push_char(char)
-    } else if not word.is_empty() {
-      found.push(replace(edit word, ""))
     }
   }
 
+  finish_word(edit found, edit word)
   found
+}
+
+fn finish_word(edit found: List<Text>, edit word: Text) {
+  claim word.is_empty()
+  claim heights_in(found.join(" ")) == heights_in((old found).join(" ")) + heights_in(old word)
+
+  if not word.is_empty() { found.push(replace(edit word, "")) }
+}
+
+proof fn separators_have_no_height(char: Char) {
+  require is_separator(char)
+  claim heights_in("{char}").size == 0
 }
 
 pub fn is_separator(char: Char) -> Bool {

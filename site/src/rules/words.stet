@@ -5,7 +5,11 @@ const word_file: Str = embed "words.txt"
 
 pub const all: List<Text> = word_file.lines().map(line => Text(line))
 
-pub fn is_listed(word: Str) -> Bool { all.get(position_of(word)) == word }
+pub fn is_listed(word: Str) -> Bool {
+  claim if result { any listed in all { listed == word } }
+
+  all.get(position_of(word)) == word
+}
 
 pub fn starting_with(prefix: Str) -> [Text] {
   // In the alphabet's order, "{" comes just after "z".
