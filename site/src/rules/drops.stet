@@ -14,12 +14,27 @@ pub spec fn falls_after(levels: [Level], index: Int) -> Bool {
   0 <= index < levels.size - 1 and levels[index + 1] < levels[index]
 }
 
+pub spec fn is_whole_fall(levels: [Level], from: Int, to: Int) -> Bool {
+  0 <= from < to < levels.size
+    and (every index in from..to { falls_after(levels, index) })
+    and not falls_after(levels, from - 1)
+    and not falls_after(levels, to)
+}
+
 pub spec fn is_drop(levels: [Level], drop: Drop) -> Bool {
-  drop.from < drop.to < levels.size
-    and drop.depth == levels[drop.from] - levels[drop.to]
-    and (every index in drop.from..drop.to { falls_after(levels, index) })
-    and not falls_after(levels, drop.from - 1)
-    and not falls_after(levels, drop.to)
+  is_whole_fall(levels, drop.from, drop.to) and drop.depth == levels[drop.from] - levels[drop.to]
+}
+
+// Whether the letter at a position is the foot of a drop that's at least this deep.
+pub spec fn ends_drop(levels: [Level], foot: Int, depth: Int) -> Bool {
+  any top in 0..foot {
+    is_whole_fall(levels, top, foot) and levels[top] - levels[foot] >= depth
+  }
+}
+
+// Each drop has one foot. The 10 is written out, so that a slip in `big_drop` is caught.
+pub spec fn big_drop_count(levels: [Level]) -> Int {
+  range_list(0, levels.size).count(foot => ends_drop(levels, foot, 10))
 }
 
 pub fn drops_in(levels: [Level]) -> List<Drop> {
@@ -32,6 +47,8 @@ pub fn drops_in(levels: [Level]) -> List<Drop> {
     }
   }
 
+  claim result.count(drop => drop.is_big()) == big_drop_count(levels)
+
   var found = List<Drop>(), top: Size = 0
   for index in 0..levels.size {
     invariant top <= index and not falls_after(levels, top - 1)
@@ -41,6 +58,9 @@ pub fn drops_in(levels: [Level]) -> List<Drop> {
         any drop in found { drop.from <= earlier < drop.to }
       }
     }
+
+    invariant found.count(drop => drop.is_big())
+      == range_list(0, index).count(foot => ends_drop(levels, foot, 10))
 
     if index + 1 < levels.size and levels[index + 1] < levels[index] { continue }
     if top < index {
@@ -53,9 +73,27 @@ pub fn drops_in(levels: [Level]) -> List<Drop> {
   found
 }
 
-pub fn count_big_drops(levels: [Level]) -> Size { drops_in(levels).count(drop => drop.is_big()) }
+// The rider, the note under the phrase and the tags on the track all go by this.
+pub fn big_drops_in(levels: [Level]) -> List<Drop> {
+  claim result.size == big_drop_count(levels)
+  claim every drop in result { is_drop(levels, drop) and drop.depth >= 10 }
+  claim every later in 0..result.size {
+    every earlier in 0..later { result[earlier].to < result[later].from }
+  }
+
+  drops_in(levels).filter(drop => drop.is_big())
+}
+
+pub fn count_big_drops(levels: [Level]) -> Size {
+  claim result == big_drop_count(levels)
+
+  big_drops_in(levels).size
+}
 
 // This is 0 if the track never falls.
 pub fn deepest_drop(levels: [Level]) -> Int {
+  claim result == 0 or any foot in 0..levels.size { ends_drop(levels, foot, result) }
+  claim result >= 0 and every foot in 0..levels.size { not ends_drop(levels, foot, result + 1) }
+
   drops_in(levels).map(drop => drop.depth).max() else 0
 }

@@ -16,6 +16,10 @@ pub type Layout {
   // The height in levels of each point, from the track's first to its last.
   heights: List<F64>,
 }
+  claim @big_drops.size == drops.big_drop_count(levels_on(@signs))
+  claim every drop in @big_drops { drops.is_drop(levels_on(@signs), drop) and drop.depth >= 10 }
+
+pub spec fn levels_on(signs: [Sign]) -> List<letters.Level> { signs.map(sign => sign.level) }
 
 pub fn Layout.new(text: Str) -> Layout {
   signs = signs_for(text)
@@ -24,7 +28,7 @@ pub fn Layout.new(text: Str) -> Layout {
   // With no letters there are just the two stations, on the ground.
   line = Track { levels: if levels.is_empty() { [0] } else { levels } }
   Layout {
-    big_drops: drops.drops_in(levels).filter(drop => drop.is_big()),
+    big_drops: drops.big_drops_in(levels),
     heights: List.filled_by(
       line.last_point() - first_point + 1,
       i => playback.levels(line.height(first_point + i)),
@@ -64,6 +68,9 @@ pub fn Layout.height_at(self, place: F64) -> F64 {
 
 // Each big drop's depth, and the place for it, which is the middle of the drop's steepest stretch.
 pub fn Layout.drop_tags(self) -> List<(Text, F64)> {
+  claim result.size == @big_drops.size
+  claim every i, drop in @big_drops { result[i].0 == "↓{drop.depth}" }
+
   @big_drops.map(drop => {
     var steepest = drop.from
     for index in drop.from..drop.to {

@@ -25,3 +25,10 @@ test "each big drop is tagged with its depth, where it's steepest" {
   expect Layout("young eagle").drop_tags() == [("↓10", 0.5), ("↓20", 2.5)]
   expect Layout("pond").drop_tags() == [("↓12", 2.5)]
 }
+
+test "each tag is on its own drop" (levels: List<letters.Level>) {
+  layout = Layout(levels.map(level => letters.letter_at(level)).join(""))
+  for i, tag in layout.drop_tags() {
+    expect F64(layout.big_drops[i].from) < tag.1 < F64(layout.big_drops[i].to)
+  }
+}

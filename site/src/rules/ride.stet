@@ -36,7 +36,12 @@ pub fn Ride.farthest_point(self) -> Int {
   @run.marks.map(mark => mark.point).max() else panic("a run has a mark for its release")
 }
 
-pub fn Ride.big_drops(self) -> Size { drops.count_big_drops(@phrase.levels) }
+pub fn Ride.big_drops(self) -> Size {
+  claim result == drops.big_drop_count(@phrase.levels)
+
+  drops.count_big_drops(@phrase.levels)
+}
+
 pub fn Ride.deepest_drop(self) -> Int { drops.deepest_drop(@phrase.levels) }
 
 pub fn Ride.lowest_level(self) -> letters.Level {

@@ -6,7 +6,9 @@ const word_file: Str = embed "words.txt"
 pub const all: List<Text> = word_file.lines().map(line => Text(line))
 
 pub fn is_listed(word: Str) -> Bool {
-  claim if result { any listed in all { listed == word } }
+  claim if result {
+    any listed in all { listed == word }
+  }
 
   all.get(position_of(word)) == word
 }
