@@ -1,10 +1,10 @@
 // The page's state: the phrase that's being built, and the car's trip along it.
 import router
 import ./queue
-import ./rules/layout { Layout }
 import ./rules/music
 import ./rules/phrase
-import ./rules/playback { Playback }
+import ./rules/playback
+import ./rules/plot { Plot }
 import ./rules/ride { Ride }
 import ./sound
 
@@ -14,16 +14,13 @@ const longest_frame = 0.25
 // This is room for the longest phrase with its spaces, and for some overflow to trim.
 pub const longest_text = 80
 
-pub var text = first_text()
+var plot = Plot(first_text())
 pub var shows_reach = false
-
-// A trip is always of the phrase that's on show, since changing the phrase ends it.
-pub var trip: Playback? = none
 pub var seconds = 0.0
 
-tested claim if @trip is some(current) { current.ride.phrase.words == phrase.words_in(@text) }
-
-pub live layout = Layout(@text)
+pub live text = @plot.text
+pub live layout = @plot.layout
+pub live trip = @plot.trip
 pub live problem = phrase.problem_with(@text)
 
 pub live car = @trip?.car_at(@seconds) else playback.waiting_car
@@ -39,22 +36,19 @@ fn first_text() -> Text {
   phrase.words_in(shared.first_bytes(longest_text)).join(" ")
 }
 
-pub fn set_text(typed: Str) {
-  @text = typed
-  @trip = none
-}
+pub fn set_text(typed: Str) { @plot = Plot(typed) }
 
 // A trip counts only for the rider who took it.
 pub fn call_rider(position: Size) {
   if queue.is_turn_of(position) { return }
   queue.call(position)
-  @trip = none
+  @plot.end_trip()
 }
 
 pub fn set_shows_reach(is_on: Bool) { @shows_reach = is_on }
 
 pub fn send_car() {
-  @trip = Playback(Ride.of(@text) else return)
+  if not @plot.send_car() { return }
   @seconds = 0.0
   sound.wake()
 }

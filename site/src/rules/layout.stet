@@ -1,10 +1,11 @@
 // What there is to draw for some text. It needn't be a phrase that can be ridden, so that the track
 // can grow as the player types.
 import ./drops { Drop }
-import ./letters
+import ./letters { heights_in }
 import ./phrase
 import ./playback { blend }
-import ./track { Track, first_point, span }
+import ./ride { Ride }
+import ./track { Track, first_point, level_height, span }
 import ./words
 
 // A letter on the track, and which word it's in.
@@ -13,15 +14,23 @@ pub data Sign { level: letters.Level, word: Size, is_buildable: Bool }
 pub type Layout {
   pub readonly signs: List<Sign>,
   pub readonly big_drops: List<Drop>,
+  pub readonly track: Track,
   // The height in levels of each point, from the track's first to its last.
   heights: List<F64>,
 }
+  claim @signs.is_empty() or @track.levels == levels_on(@signs)
+  claim @heights.size == @track.last_point() - first_point + 1
+  claim every i, height in @heights { identical(height, in_levels(@track.height(first_point + i))) }
   claim @big_drops.size == drops.big_drop_count(levels_on(@signs))
   claim every drop in @big_drops { drops.is_drop(levels_on(@signs), drop) and drop.depth >= 10 }
 
 pub spec fn levels_on(signs: [Sign]) -> List<letters.Level> { signs.map(sign => sign.level) }
 
+pub spec fn in_levels(height: Int) -> F64 { F64(height) / F64(level_height) }
+
 pub fn Layout.new(text: Str) -> Layout {
+  claim levels_on(result.signs) == heights_in(text)
+
   signs = signs_for(text)
   levels = signs.map(sign => sign.level)
 
@@ -33,15 +42,29 @@ pub fn Layout.new(text: Str) -> Layout {
       line.last_point() - first_point + 1,
       i => playback.levels(line.height(first_point + i)),
     ),
+    track: line,
     signs,
   }
 }
 
+// The picture of a ride is drawn afresh from its phrase, and has the track that was ridden.
+pub proof fn picture_has_ridden_track(ridden: Ride) {
+  claim if Layout(ridden.phrase.text()) returns shown { shown.track == ridden.run.track }
+}
+
 fn signs_for(text: Str) -> List<Sign> {
+  claim levels_on(result) == heights_in(text)
+
   var signs = List<Sign>()
-  for word, spelling in phrase.words_in(text) {
+  typed = phrase.words_in(text)
+  for word, spelling in typed {
+    invariant levels_on(signs) == heights_in(typed[..word].join(" "))
+
     is_listed = words.is_listed(spelling)
-    for level in letters.levels_of(spelling) {
+    spec before = levels_on(signs)
+    for at, level in letters.levels_of(spelling) {
+      invariant levels_on(signs) == before + heights_in(spelling)[..at]
+
       signs.push(Sign { level, word, is_buildable: is_listed and signs.size < phrase.most_letters })
     }
   }
@@ -57,6 +80,8 @@ pub fn Layout.last_point(self) -> Int { first_point + @heights.size - 1 }
 
 // Beyond its ends, the track is taken to go on level.
 pub fn Layout.height(self, point: Int) -> F64 {
+  claim identical(result, in_levels(@track.height(point)))
+
   @heights[(point - first_point).clamp(0, @heights.size - 1)]
 }
 
