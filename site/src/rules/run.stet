@@ -29,6 +29,8 @@ pub type Run { pub readonly track: Track, pub readonly marks: List<Mark> }
   claim every i in 1..@marks.size {
     @marks[i].energy < @marks[i - 1].energy and (@marks[i].point - @marks[i - 1].point).abs() == 1
   }
+  // Each step costs it at least a step's friction.
+  claim every i in 1..@marks.size { @marks[i].energy <= @marks[i - 1].energy - friction }
   // It's never higher than its energy could lift it.
   claim every mark in @marks { @track.height(mark.point) <= mark.energy }
 
@@ -50,10 +52,18 @@ pub spec fn clears_every_letter(levels: [Level]) -> Bool {
   every index in 1..levels.size { clears(levels[0], index, levels[index]) }
 }
 
+// Whether the marks go straight out to a point, and lose only a level in four letters on the way.
+pub spec fn coasts_to(marks: [Mark], last: Int) -> Bool {
+  last < marks.size and every i in 0..=last {
+    marks[i].point == i and marks[i].energy == marks[0].energy - i * level_height / (4 * span)
+  }
+}
+
 pub fn Run.new(take track: Track) -> Run {
   claim terminates
   claim result.track == track
   claim result.is_home() == clears_every_letter(track.levels)
+  claim if result.is_home() { coasts_to(result.marks, track.last_letter_point()) }
   claim result.latest().energy == track.height(result.latest().point)
 
   release = Mark { point: 0, energy: track.height(0) }
@@ -69,7 +79,7 @@ pub fn Run.is_home(self) -> Bool { @latest().point >= @track.last_letter_point()
 
 // Moves the car by one point, unless it lacks the energy.
 fn Run.advance(edit self, heading: Heading, drag: Int) -> Bool {
-  require drag > 0
+  require drag >= friction
 
   next = Mark { point: @latest().point + heading, energy: @latest().energy - drag }
   if next.energy <= @track.height(next.point) { return false }
@@ -88,10 +98,13 @@ fn Run.coast_forward(edit self) {
   proved require @marks.size == 1
   claim @track == old @track
   claim @is_home() == clears_every_letter(@track.levels)
+  claim if @is_home() { @marks.size == @track.last_letter_point() + 1 }
+  claim coasts_to(@marks, @marks.size - 1)
 
   while not @is_home() {
     decreases @latest().energy
     invariant @latest().energy == @track.height(0) - @latest().point * friction
+    invariant coasts_to(@marks, @marks.size - 1) and @latest().point <= @track.last_letter_point()
     invariant every index in 1..=@latest().point / span {
       clears(@track.levels[0], index, @track.levels[index])
     }
@@ -128,6 +141,16 @@ proof fn only_letters_stop_a_car(line: Track, point: Int) {
 fn Run.brake(edit self, heading: Heading) {
   claim @track == old @track
   claim (@latest().point - old @latest().point) * heading >= 0
+  claim @marks.size >= old @marks.size
+  claim every i in 0..old @marks.size - 1 { @marks[i] == (old @marks)[i] }
+
+  // A car that arrives with some speed rolls on, so the mark for its arrival stays as it was.
+  claim if heading == 1
+      and old @is_home()
+      and old @latest().energy > old @track.height(@latest().point) + friction {
+    @marks[old @marks.size - 1] == old @latest()
+  }
+
   claim @latest().energy == @track.height(@latest().point)
 
   spare = @latest().energy - @track.height(@latest().point)
@@ -158,7 +181,7 @@ fn Run.roll_back(edit self) {
 // Moves the car one way for as long as it can, between the foot of the lift and the point where it
 // stalled. Returns false if it couldn't move at all.
 fn Run.swing(edit self, heading: Heading, drag: Int, stall: Int) -> Bool {
-  require drag > 0, @latest().point <= stall
+  require drag >= friction, @latest().point <= stall
   claim @track == old @track and @latest().point <= stall
   claim if result { @latest().energy < old @latest().energy } else { @latest() == old @latest() }
 
