@@ -1,6 +1,8 @@
 // What riders ask for. A request is only ever read off a ride that got home, so it can be met.
+import ./drops
 import ./letters { Level }
-import ./ride { Ride }
+import ./ride { Ride, is_hilltop, is_slower_at }
+import ./run { clears_every_letter }
 
 // These speeds are in kilometers an hour.
 pub const gentle_speed = 40
@@ -26,7 +28,34 @@ pub type Wish =
   | long_ride(letters: Size)
   | short_ride(letters: Size)
 
+// What each wish means, for a car that gets home over letters of these heights. It shares nothing
+// with the code that judges a ride, not even its constants, so keep the two apart.
+pub spec fn Wish.is_granted_on(self, levels: [Level]) -> Bool {
+  if levels.is_empty() { return false }
+  last = levels.size - 1
+  match self {
+    :big_drops(count) => drops.big_drop_count(levels) == count
+    :plunge(depth) => depth <= 0 or any foot in 0..=last { drops.ends_drop(levels, foot, depth) }
+    :gentle_finish => is_slower_at(levels, last, 40)
+    :flying_finish => not is_slower_at(levels, last, 90)
+    :close_call => any i in 0..last { is_hilltop(levels, i) and is_slower_at(levels, i, 25) }
+    :touch_ground => levels.has(0)
+    :stay_above(floor) => every level in levels { level >= floor }
+    :low_lift(ceiling) => levels[0] <= ceiling
+    :level_stretch => any i in 0..last { levels[i] == levels[i + 1] }
+    :long_ride(size) => levels.size >= size
+    :short_ride(size) => levels.size <= size
+  }
+}
+
+// Whether a car gets home over letters of these heights, and grants every wish on the way.
+pub spec fn grants_all(levels: [Level], wishes: [Wish]) -> Bool {
+  clears_every_letter(levels) and every wish in wishes { wish.is_granted_on(levels) }
+}
+
 pub fn Wish.is_met_by(self, tried: Ride) -> Bool {
+  claim if tried.is_home() { result == @is_granted_on(tried.phrase.levels) }
+
   match self {
     :big_drops(count) => tried.big_drops() == count
     :plunge(depth) => tried.deepest_drop() >= depth
@@ -70,12 +99,14 @@ pub const most_wishes = 4
 pub type Request { pub readonly source: Ride, pub readonly wishes: List<Wish> }
   claim @source.is_home()
   claim every wish in @wishes { wish.is_met_by(@source) }
+  claim grants_all(@source.phrase.levels, @wishes)
   claim @wishes.size <= most_wishes
 
 // Asks for what a ride did on the first few topics that it has something to show for.
 pub fn Request.from(take source: Ride, topics: [Topic]) -> Request? {
   claim (result is not none) == source.is_home()
   claim if result is some(request) { request.source == source }
+  claim if result is some(request) and topics.has(:drops) { request.wishes.size > 0 }
 
   if not source.is_home() { return none }
   var wishes = topics.flat_map(topic => topic.candidates(source))
@@ -89,6 +120,9 @@ pub fn Request.is_met_by(self, tried: Ride) -> Bool {
   claim if result {
     tried.is_home() and every wish in @wishes { wish.is_met_by(tried) }
   }
+
+  // And nobody turns down a ride that gets home and does all that they asked.
+  claim result == grants_all(tried.phrase.levels, @wishes)
 
   tried.is_home() and @wishes.all(wish => wish.is_met_by(tried))
 }

@@ -27,6 +27,9 @@ pub const regular_count = Regular.all.size
 pub fn rider_at(number: Size) -> Rider {
   claim terminates
 
+  // A test lists the regulars' wishes.
+  claim number < regular_count or result.request.wishes.size > 0
+
   regular = Regular.all.get(number) else return passer_by(number)
   request = request_from(regular.phrase, regular.topics) else panic("a regular's phrase gets home")
   Rider { name: regular.name_shown, face: regular.face, remark: regular.remark, request }
@@ -38,11 +41,15 @@ pub fn face_at(number: Size) -> Text {
 
 // A friend's dare asks for what their own phrase did. Returns none unless that phrase gets home.
 pub fn daring_friend(phrase: Str) -> Rider? {
+  claim if result is some(friend) { friend.request.wishes.size > 0 }
+
   request = try request_from(phrase, [:drops, :finish, :crest, :length, :plunge])
   Rider { name: "A friend", face: "😈", remark: "I built a ride that does this. Can you?", request }
 }
 
 fn request_from(phrase: Str, topics: [Topic]) -> Request? {
+  claim if result is some(request) and topics.has(:drops) { request.wishes.size > 0 }
+
   Request.from(try Ride.of(phrase), topics)
 }
 
@@ -80,10 +87,13 @@ fn passer_by(number: Size) -> Rider {
 
 // Makes up phrases and rides them, until one gets home.
 fn made_up_request(seed: Size, tries: Size) -> Request {
+  claim result.wishes.size > 0
+
   var rng = random.new(seed)
   var topics = Topic.all.filter(topic => topic != :drops)
   rng.shuffle(edit topics)
   topics.insert(0, :drops)
+  prove topics[..min(4, topics.size)][0] == :drops
   for _ in 0..tries {
     phrase = [openers, creatures, deeds, endings].map(choices => pick(choices, edit rng)).join(" ")
     if request_from(phrase, topics[..4]) is some(request) { return request }

@@ -26,6 +26,7 @@ pub fn Track.last_letter_point(self) -> Int { (@levels.size - 1) * span }
 pub fn Track.last_point(self) -> Int { @last_letter_point() + platform_length }
 
 pub fn Track.height(self, point: Int) -> Int {
+  claim never panics
   claim 0 <= result <= letters.top_level * level_height
 
   if point <= lift_foot { return 0 }
