@@ -7,6 +7,9 @@ import ./rider_card { RiderCard }
 import ./sound { SoundButton }
 import ./stage { Stage }
 
+// Nothing is saved but a judged ride and the choice of sound.
+claim never uses Storage.set except [queue.judge, sound.SoundButton]
+
 view Page() {
   <main>
     <header>

@@ -1,17 +1,13 @@
 // The page's state for the riders: whose turn it is, and who has been pleased.
-import json { Json }
 import router
 import storage
 import widgets/toasts
 import ./rules/dares
+import ./rules/progress { Answer, Progress }
 import ./rules/ride { Ride }
 import ./rules/riders { Rider }
 
-// The phrase that last pleased each rider, by their number in the queue.
-data Progress { answers: Map<Int, Text> = Map() }
-Progress is Json
-
-live progress = storage.slot("alphabet-coaster", Progress {})
+live progress = storage.slot("alphabet-coaster", Progress())
 
 pub var number: Size = first_waiting(0)
 pub var hints_given = 0
@@ -21,7 +17,7 @@ var friend: Rider? = dares.rider_for(router.query("dare") else "")
 
 pub live rider = @friend else riders.rider_at(@number)
 pub live saved_answer: Text? = if @friend is none { answer_for(@number) } else { none }
-pub live pleased_count = @progress.value.answers.size
+pub live pleased_count = @progress.value.pleased_count()
 
 task warn_of_damaged_dare {
   if router.query("dare") is not none and @friend is none {
@@ -31,7 +27,7 @@ task warn_of_damaged_dare {
 
 pub fn is_turn_of(position: Size) -> Bool { @friend is none and @number == position }
 
-pub fn answer_for(position: Size) -> Text? { @progress.value.answers.get(position) }
+pub fn answer_for(position: Size) -> Text? { @progress.value.answer_for(position) }
 
 // The first rider from a position onward who hasn't been pleased yet.
 pub fn first_waiting(from: Size) -> Size {
@@ -50,8 +46,7 @@ pub fn give_hint() { @hints_given += 1 }
 
 // Remembers a ride, if it's what the current rider asked for.
 pub fn judge(ride: Ride) {
-  if @friend is not none or not @rider.request.is_met_by(ride) { return }
-  position = copy @number
-  answer = ride.phrase.text()
-  @progress.change(it => it.answers[position] = copy answer)
+  if @friend is not none { return }
+  answer = Answer.of(@number, ride) else return
+  @progress.change(it => it.keep(answer))
 }

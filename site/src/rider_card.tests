@@ -99,6 +99,29 @@ test "hints give a word at a time, and spell a phrase that pleases the rider" {
   expect name(tab) == ["Pip"] and tab.is_disabled("Earlier riders")
 }
 
+test "answers that were saved on an earlier visit are read, and still please their riders" {
+  tab = open_park()
+  tab.store(:local, "alphabet-coaster", `{"answers":[[0,"zebra"],[12,"your monks glide high"]]}`)
+  tab.reload()
+  expect name(tab) == ["Zed"] and tally(tab) == ["2 happy riders"]
+  tab.click("Later riders")
+  tab.click("Rebuild “your monks glide high”")
+  tab.click("Ride")
+  tab.click("Skip to the end")
+  expect tab.is_visible("Next rider") and tally(tab) == ["2 happy riders"]
+}
+
+test "only a ride that pleases the rider is saved, and only for them" {
+  tab = open_park()
+  tab.click("Rider 2")
+
+  // The first of these would please the first rider.
+  for text in ["wild horses", "maze"] { ride_to_the_end(tab, text) }
+  expect tab.stored(:local, "alphabet-coaster") is none
+  for text in ["Zebra!", "wild horses", "maze"] { ride_to_the_end(tab, text) }
+  expect tab.stored(:local, "alphabet-coaster") == `{"answers":[[1,"zebra"]]}`
+}
+
 test "progress that can't be read starts afresh" {
   tab = open_park()
   tab.store(:local, "alphabet-coaster", "[nonsense")

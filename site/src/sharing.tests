@@ -40,6 +40,13 @@ test "a dare asks for what its ride did, and doesn't count as one of the queue" 
   expect tab.texts(css(".rider h2")) == ["Pip"] and tab.count(css(".report h2")) == 0
 }
 
+test "a ride for a friend isn't saved, even if it would please the rider who's waiting" {
+  // This is "zebra", which has the two big drops that Pip wants.
+  tab = open_park("/?dare=7a65627261")
+  ride_to_the_end(tab, "zebra")
+  expect tab.is_visible("Next rider") and tab.stored(:local, "alphabet-coaster") is none
+}
+
 test "a dare that nobody could meet is turned away" {
   // This is "maze", which stalls.
   tab = open_park("/?dare=6d617a65")

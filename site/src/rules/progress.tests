@@ -1,0 +1,32 @@
+import ./words
+
+fn ride_of(text: Str) -> Ride { Ride.of(text) else panic("that phrase can't be built") }
+
+test "an answer needs a ride that got home and pleased that very rider" {
+  expect Answer.of(0, ride_of("Wild, horses!"))?.text == "wild horses"
+
+  // The first has Pip's two big drops but stalls, and the second gets home with three.
+  expect Answer.of(0, ride_of(each("maze", "wild goose chases"))) is none
+  expect Answer.of(2, ride_of("wild goose chases")) is not none
+}
+
+test "every saved answer can be rebuilt, and pleases its rider again" (tries: List<(u8, u16)>) {
+  var kept = Progress()
+  for (choice, pick) in tries[..min(tries.size, 8)] {
+    // Half of these are some rider's own phrase, since few phrases please anyone by chance.
+    number = Int(choice % 16)
+    text = if pick % 2 == 0 {
+      riders.rider_at(number + Int(pick / 2 % 2)).request.source.phrase.text()
+    } else {
+      "Zoo, {words.all[Int(pick) % words.all.size]}"
+    }
+
+    if Answer.of(number, ride_of(text)) is some(answer) { kept.keep(answer) }
+  }
+
+  loaded = json.try_decode<Progress>(json.encode(kept)) else panic("progress can't be read back")
+  expect loaded == kept
+  for number, text in loaded.answers {
+    expect riders.rider_at(number).request.is_met_by(ride_of(text))
+  }
+}
