@@ -1,8 +1,8 @@
 // When the car is where. This spreads a run out in time, and adds the haul and the pause before it.
 import ./drops
 import ./ride { Ride }
-import ./run { Mark }
 import ./track { level_height, span }
+import ./waypoints { Waypoint, waypoints_of }
 
 pub const haul_seconds = 2.6
 pub const pause_seconds = 1.0
@@ -13,9 +13,6 @@ pub const levels_a_span = 8.0
 
 // A ride is shown faster than life, or a long phrase would take most of a minute.
 const haste = 2.0
-
-// In meters a second. Without it, a step from one standstill to another would never end.
-const slowest_speed = 0.5
 
 // The car waits here, in the middle of the boarding station.
 pub const boarding_point = track.lift_foot - track.platform_length / 2
@@ -29,22 +26,28 @@ pub fn Car.is_released(self) -> Bool { @stage is :coasting | :rolling_back | :st
 
 pub const waiting_car = Car { stage: :boarding, place: F64(boarding_point) / F64(span) }
 
-// `times` has the seconds from the start of the haul to each of the run's marks.
-pub type Playback { pub readonly ride: Ride, times: List<F64>, pub readonly farthest_point: Int }
+// `times` has the seconds from the start of the haul to each waypoint.
+pub type Playback {
+  pub readonly ride: Ride,
+  waypoints: List<Waypoint>,
+  times: List<F64>,
+  pub readonly farthest_point: Int,
+}
 
 pub fn Playback.new(take ride: Ride) -> Playback {
+  route = waypoints_of(ride.run)
   var times: List<F64> = [release_time]
-  for i in 1..ride.run.marks.size {
-    times.push(times[i - 1] + seconds_between(ride, ride.run.marks[i - 1], ride.run.marks[i]))
+  for i in 1..route.size {
+    times.push(times[i - 1] + seconds_between(route[i - 1], route[i]))
   }
 
-  Playback { farthest_point: ride.farthest_point(), ride, times }
+  Playback { farthest_point: ride.farthest_point(), ride, waypoints: route, times }
 }
 
 pub fn Playback.duration(self) -> F64 { @times[@times.size - 1] }
 
 // When the car first gets to a point on its way out, or else when it stalls.
-pub fn Playback.time_at(self, point: Int) -> F64 { @times[point.clamp(0, @farthest_point)] }
+pub fn Playback.time_at(self, point: Int) -> F64 { @times[2 * point.clamp(0, @farthest_point)] }
 
 // When it becomes plain how the ride ends, as the car passes the last letter or stalls.
 pub fn Playback.verdict_time(self) -> F64 { @time_at(@ride.run.track.last_letter_point()) }
@@ -66,23 +69,23 @@ pub fn Playback.car_at(self, seconds: F64) -> Car {
   if seconds < haul_seconds { return hauled_car(seconds / haul_seconds) }
   if seconds < release_time { return Car { stage: :pausing, place: 0.0, energy: release } }
   if seconds >= @duration() {
-    last = @ride.run.latest()
-    return @car_between(last, last, 0.0, :stopped)
+    last = @waypoints[@waypoints.size - 1]
+    return car_between(last, last, 0.0, :stopped)
   }
 
   next = @times.partition_point(time => time <= seconds)
-  (from, to) = (@ride.run.marks[next - 1], @ride.run.marks[next])
+  (from, to) = (@waypoints[next - 1], @waypoints[next])
   elapsed = (seconds - @times[next - 1]) / (@times[next] - @times[next - 1])
-  share = share_covered(elapsed, speed_at(@ride, from), speed_at(@ride, to))
-  @car_between(from, to, share, if next > @farthest_point { :rolling_back } else { :coasting })
+  share = share_covered(elapsed, speed_at(from), speed_at(to))
+  car_between(from, to, share, if next > 2 * @farthest_point { :rolling_back } else { :coasting })
 }
 
-fn Playback.car_between(self, from: Mark, to: Mark, share: F64, stage: Stage) -> Car {
+fn car_between(from: Waypoint, to: Waypoint, share: F64, stage: Stage) -> Car {
   Car {
     stage,
-    place: blend(F64(from.point), F64(to.point), share) / F64(span),
-    energy: blend(levels(from.energy), levels(to.energy), share),
-    spare: blend(spare_at(@ride, from), spare_at(@ride, to), share),
+    place: blend(F64(from.point), F64(to.point), share) / F64(2 * span),
+    energy: blend(levels(from.energy), levels(to.energy), share) / 2.0,
+    spare: blend(spare_at(from), spare_at(to), share),
   }
 }
 
@@ -92,23 +95,22 @@ fn hauled_car(progress: F64) -> Car {
   Car { stage: :hauling, place: waiting_car.place * (1.0 - eased) }
 }
 
-fn seconds_between(ridden: Ride, from: Mark, to: Mark) -> F64 {
-  rise = levels(ridden.run.track.height(to.point) - ridden.run.track.height(from.point))
-  meters = rise.hypot(levels_a_span / F64(span)) * ride.meters_a_level
-  meters / max((speed_at(ridden, from) + speed_at(ridden, to)) / 2.0, slowest_speed) / haste
+fn seconds_between(from: Waypoint, to: Waypoint) -> F64 {
+  rise = levels(to.height - from.height) / 2.0
+  meters = rise.hypot(levels_a_span / F64(2 * span)) * ride.meters_a_level
+  meters / ((speed_at(from) + speed_at(to)) / 2.0) / haste
 }
 
-// How much of a step is behind a car whose speed changes evenly along it.
+// How much of a stretch is behind a car whose speed changes evenly along it. Rounding mustn't take
+// it past the end, where a car that's stopping would have no speed that's a number.
 fn share_covered(elapsed: F64, first_speed: F64, last_speed: F64) -> F64 {
-  if first_speed + last_speed == 0.0 { return elapsed }
-  elapsed * (first_speed + blend(first_speed, last_speed, elapsed)) / (first_speed + last_speed)
+  speed = blend(first_speed, last_speed, elapsed)
+  min(elapsed * (first_speed + speed) / (first_speed + last_speed), 1.0)
 }
 
-fn speed_at(ridden: Ride, mark: Mark) -> F64 { ride.meters_a_second(spare_at(ridden, mark)) }
+fn speed_at(waypoint: Waypoint) -> F64 { ride.meters_a_second(spare_at(waypoint)) }
 
-fn spare_at(ridden: Ride, mark: Mark) -> F64 {
-  levels(mark.energy - ridden.run.track.height(mark.point))
-}
+fn spare_at(waypoint: Waypoint) -> F64 { levels(waypoint.energy - waypoint.height) / 2.0 }
 
 pub fn levels(height: Int) -> F64 { F64(height) / F64(level_height) }
 
