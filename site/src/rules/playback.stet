@@ -33,6 +33,27 @@ pub type Playback {
   times: List<F64>,
   pub readonly farthest_point: Int,
 }
+  claim waypoints.follow(@waypoints, @ride.run) and @times.size == @waypoints.size
+
+// In levels. It's room for the floats' rounding, and comes to two nanometers.
+const rounding = 1e-9
+
+// Whether a car is a share of the way along the rail between two waypoints, with energy that's
+// between theirs. That energy is the rail's height there, plus what the speedometer goes by.
+spec fn Car.is_partway(self, from: Waypoint, to: Waypoint, share: F64) -> Bool {
+  unit = F64(2 * level_height)
+  place = (F64(from.point) + (F64(to.point) - F64(from.point)) * share) / F64(2 * span)
+  height = (F64(from.height) + F64(to.height - from.height) * share) / unit
+  0.0 <= share <= 1.0
+    and (@place - place).abs() <= rounding
+    and @spare >= -rounding
+    and (height + @spare - @energy).abs() <= rounding
+    and F64(to.energy) / unit - rounding <= @energy <= F64(from.energy) / unit + rounding
+}
+
+spec fn Car.is_between(self, from: Waypoint, to: Waypoint) -> Bool {
+  any share: F64 { @is_partway(from, to, share) }
+}
 
 pub fn Playback.new(take ride: Ride) -> Playback {
   route = waypoints_of(ride.run)
@@ -65,6 +86,19 @@ pub fn Playback.snapshot_time(self) -> F64 {
 }
 
 pub fn Playback.car_at(self, seconds: F64) -> Car {
+  // Once it's released, the car is on the stretch that the time calls for, or else at the end.
+  claim if seconds >= release_time {
+    if seconds >= @duration() {
+      result.is_between(@waypoints[@waypoints.size - 1], @waypoints[@waypoints.size - 1])
+    } else {
+      any i in 1..@waypoints.size {
+        @times[i - 1] <= seconds
+          and not @times[i] <= seconds
+          and result.is_between(@waypoints[i - 1], @waypoints[i])
+      }
+    }
+  }
+
   release = levels(@ride.run.marks[0].energy)
   if seconds < haul_seconds { return hauled_car(seconds / haul_seconds) }
   if seconds < release_time { return Car { stage: :pausing, place: 0.0, energy: release } }
@@ -81,6 +115,10 @@ pub fn Playback.car_at(self, seconds: F64) -> Car {
 }
 
 fn car_between(from: Waypoint, to: Waypoint, share: F64, stage: Stage) -> Car {
+  require 0.0 <= share <= 1.0
+  proved require from.is_possible() and to.is_possible() and (from == to or from.leads_to(to))
+  claim result.is_partway(from, to, share)
+
   Car {
     stage,
     place: blend(F64(from.point), F64(to.point), share) / F64(2 * span),

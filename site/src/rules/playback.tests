@@ -1,4 +1,5 @@
 import ./layout { Layout }
+import ./riders
 import ./words
 
 fn playback_of(text: Str) -> Playback {
@@ -121,6 +122,10 @@ test "the car that's watched never gains energy, whether it gets home or rolls b
     "cab a a a a a a",
   )
   watch(playback_of(text).ride)
+}
+
+test "nor does it on the long rides that riders' requests come from" {
+  watch(riders.rider_at(each(0..20)).request.source)
 }
 
 test "nor does it on any other phrase" (picks: List<u16>) {

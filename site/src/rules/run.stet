@@ -31,6 +31,10 @@ pub type Run { pub readonly track: Track, pub readonly marks: List<Mark> }
   }
   // Each step costs it at least a step's friction.
   claim every i in 1..@marks.size { @marks[i].energy <= @marks[i - 1].energy - friction }
+  // So it can only go so far.
+  claim every mark in @marks {
+    mark.point.abs() * friction <= @marks[0].energy - mark.energy
+  }
   // It's never higher than its energy could lift it.
   claim every mark in @marks { @track.height(mark.point) <= mark.energy }
 
