@@ -59,6 +59,7 @@ pub fn drops_in(levels: [Level]) -> List<Drop> {
       }
     }
 
+    // Each drop is listed as the loop comes to its foot, which is how `big_drop_count` counts them.
     invariant found.count(drop => drop.is_big())
       == range_list(0, index).count(foot => ends_drop(levels, foot, 10))
 

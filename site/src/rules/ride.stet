@@ -111,12 +111,6 @@ pub fn Ride.slowest_crest(self) -> Int? {
   var speeds = List<Int>()
   for i in 1..levels.size - 1 {
     invariant if @is_home() {
-      every speed in speeds {
-        any j in 0..i { is_hilltop(levels, j) and is_speed_at(levels, j, speed) }
-      }
-    }
-
-    invariant if @is_home() {
       every j in 0..i {
         if is_hilltop(levels, j) {
           any speed in speeds { is_speed_at(levels, j, speed) }
@@ -141,9 +135,6 @@ fn Ride.speed_at_letter(self, index: Int) -> Int? {
   spec quarters = 4 * (@phrase.levels[0] - @phrase.levels[index]) - index
   proof track.passes_through_letter(@run.track, index)
   prove if @is_home() { mark == @run.marks[index * span] and 0 < quarters <= 100 }
-  prove if @is_home() {
-    mark.energy - @run.track.height(mark.point) == quarters * level_height / 4
-  }
 
   if @is_home() {
     proof rounds_to_nearest(quarters)

@@ -93,7 +93,6 @@ fn made_up_request(seed: Size, tries: Size) -> Request {
   var topics = Topic.all.filter(topic => topic != :drops)
   rng.shuffle(edit topics)
   topics.insert(0, :drops)
-  prove topics[..min(4, topics.size)][0] == :drops
   for _ in 0..tries {
     phrase = [openers, creatures, deeds, endings].map(choices => pick(choices, edit rng)).join(" ")
     if request_from(phrase, topics[..4]) is some(request) { return request }

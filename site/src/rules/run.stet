@@ -108,7 +108,6 @@ fn Run.coast_forward(edit self) {
   while not @is_home() {
     decreases @latest().energy
     invariant @latest().energy == @track.height(0) - @latest().point * friction
-    invariant coasts_to(@marks, @marks.size - 1) and @latest().point <= @track.last_letter_point()
     invariant every index in 1..=@latest().point / span {
       clears(@track.levels[0], index, @track.levels[index])
     }
@@ -128,7 +127,6 @@ proof fn only_letters_stop_a_car(line: Track, point: Int) {
     can_pass == clears(line.levels[0], point / span, line.levels[point / span])
   }
 
-  track.passes_through_letter(line, 0)
   if point % span == 0 {
     // At a letter, the track is at that letter's height.
     track.passes_through_letter(line, point / span)
