@@ -41,30 +41,58 @@ The brief leaves these open, so they were decided here.
 The track and the car are worked out in whole numbers, at 32 points a letter. These hold for every
 phrase, in any call that returns. The claims are in site/src/rules.
 
+- **A ride has one height for each letter that was typed, in order,** from A at 0 to Z at 25, and
+  all its words are in the list (letters.stet, phrase.stet, words.stet). Where one word ends and the
+  next begins is only tested, and so is that a fair phrase is never refused.
 - **The track passes through every letter's height in order,** and between two letters it's never
   above the higher or below the lower (track.stet).
+- **The track that's given to the drawing is the one that's ridden,** at each of its points, on the
+  stage and in the picture (layout.stet, plot.stet). Joining up those points and painting them is
+  only tested.
 - **The car never gains energy after its release.** It starts from rest at the first letter, has
   less energy at each point than at the one before, is never higher than that energy could lift it,
   and ends at rest (run.stet).
+- **The car on screen follows that run.** Its waypoints, two to a point, are on the rail, and none
+  has more energy than the one before. After its release it's always between two neighboring
+  waypoints, or at the last. Its energy is between theirs, and is its height plus the spare energy
+  that the speedometer goes by, to within a billionth of a level (waypoints.stet, playback.stet).
+  That it hasn't overrun the stretch between the two is checked on every call. How fast it moves
+  across the screen is only tested.
 - **The car gets home just when every later letter is below its reach,** so nothing between the
   letters can stop it (run.stet).
-- **Drops are found from the letters' whole-number heights.** Each is a whole unbroken fall with the
-  right depth, none is listed twice, and none is missed (drops.stet). Counting the big ones among
-  them is only tested.
+- **Drops are counted from the letters' whole-number heights.** Each is a whole unbroken fall with
+  the right depth, none is listed twice, and none is missed. The rider, the note under the phrase
+  and the tags on the track all get the number that fall 10 levels or more, and each tag has its
+  drop's depth (drops.stet, layout.stet). Where a tag goes is only tested.
+- **A rider is pleased by just those rides that get home and grant all their wishes.** What each
+  wish means is written out apart from the code, from the letters' heights alone (request.stet).
+  That covers the rounded speeds at the finish and over the hilltops (ride.stet). The wording of a
+  wish is only tested.
 - **Each request comes from a phrase that has completed the ride,** and that phrase meets all of its
   wishes. This is checked on every call that makes a request, a friend's dare included, and the
-  proof is that there's no other way to make one. A ride that stalls never meets a request
-  (request.stet). What each wish measures, such as a speed, is only tested.
+  proof is that there's no other way to make one (request.stet).
+- **The search for a passer-by's request ends,** and every passer-by and every dare asks for
+  something (riders.stet). After 1,000 tries the search takes a fixed phrase. That this phrase and
+  the regulars' get home is tested, and checked on every call.
+- **An answer is only saved for a rider whom it gets home and pleases,** and saving it leaves the
+  other riders' answers alone (progress.stet). The compiler checks that nothing but judging a ride
+  and the mute button writes to storage (app.stet). Answers aren't ridden again as they're loaded,
+  so one that was edited by hand is believed.
 
 ## What's only tested
 
-- Splitting text into words, looking them up, and suggesting them.
-- That the track never wiggles between two letters, that the car stays within its ends, and that
-  every rider has at least one wish.
-- The animation between points, which uses floats: the haul, the pause, and that the car gains no
-  energy from one frame to the next.
-- The page: its figures, its messages, saved progress, links and the picture. The drawings are read
-  back at a few pixels. The order of the notes is tested, but nobody has listened to them.
+- That the car you watch gains no energy. At 60 frames a second, a test measures its height and its
+  speed from where it is on the drawn rail and when. To within 0.1 mm of height, they never add up
+  to more than before, and the speedometer agrees with them. The haul and the pause are tested too.
+- That a rider's request doesn't change under a saved answer. The first 1,000 riders and two later
+  ones are pinned. A change to the passers-by's words, the seed or the rules of the ride fails those
+  tests if it alters what one of them asks for. Keep the requests, or move the answers to a new slot.
+- That a saved answer is read back and can be rebuilt, that it goes to the rider whose turn it is,
+  and that a ride for a friend's dare isn't saved.
+- The regulars' wishes, the top speed, which letter stopped a car, and the suggested words.
+- That the track never wiggles between two letters, and that the car stays within its ends.
+- The page: its figures, its messages, links and the picture. The drawings are read back at a few
+  pixels. The order of the notes is tested, but nobody has listened to them.
 
 ## The code
 
