@@ -46,9 +46,9 @@ phrase, in any call that returns. The claims are in site/src/rules.
   next begins is only tested, and so is that a fair phrase is never refused.
 - **The track passes through every letter's height in order,** and between two letters it's never
   above the higher or below the lower (track.stet).
-- **The track that's given to the drawing is the one that's ridden,** at each of its points, on the
-  stage and in the picture (layout.stet, plot.stet). Joining up those points and painting them is
-  only tested.
+- **The track that's laid out for drawing is the one that's ridden,** at each of its points, for the
+  stage and for the picture (layout.stet, plot.stet). Handing that layout to the canvas, joining up
+  its points and painting them is only tested.
 - **The car never gains energy after its release.** It starts from rest at the first letter, has
   less energy at each point than at the one before, is never higher than that energy could lift it,
   and ends at rest (run.stet).
@@ -63,7 +63,7 @@ phrase, in any call that returns. The claims are in site/src/rules.
 - **Drops are counted from the letters' whole-number heights.** Each is a whole unbroken fall with
   the right depth, none is listed twice, and none is missed. The rider, the note under the phrase
   and the tags on the track all get the number that fall 10 levels or more, and each tag has its
-  drop's depth (drops.stet, layout.stet). Where a tag goes is only tested.
+  drop's depth (drops.stet, layout.stet). Showing the note and placing the tags is only tested.
 - **A rider is pleased by just those rides that get home and grant all their wishes.** What each
   wish means is written out apart from the code, from the letters' heights alone (request.stet).
   That covers the rounded speeds at the finish and over the hilltops (ride.stet). The wording of a
@@ -86,9 +86,9 @@ phrase, in any call that returns. The claims are in site/src/rules.
   to more than before, and the speedometer agrees with them. The haul and the pause are tested too.
 - That a rider's request doesn't change under a saved answer. The first 1,000 riders and two later
   ones are pinned. A change to the passers-by's words, the seed or the rules of the ride fails those
-  tests if it alters what one of them asks for. Keep the requests, or move the answers to a new slot.
-- That a saved answer is read back and can be rebuilt, that it goes to the rider whose turn it is,
-  and that a ride for a friend's dare isn't saved.
+  tests if it alters what one of them asks for. Keep the requests, or save under a new name.
+- That the page adds an answer to those it has, for the rider whose turn it is, that it's read back
+  and can be rebuilt, and that a ride for a friend's dare isn't saved.
 - The regulars' wishes, the top speed, which letter stopped a car, and the suggested words.
 - That the track never wiggles between two letters, and that the car stays within its ends.
 - The page: its figures, its messages, links and the picture. The drawings are read back at a few
