@@ -41,3 +41,10 @@ test "the word list can leave out what the car couldn't clear" {
   tab.click("Only words that the car could clear next")
   expect tab.texts(css(".pick")) == ["panda"]
 }
+
+test "the phrase is still there after a reload" {
+  tab = open_park()
+  tab.type("Your phrase", "Young pirates, sail fa")
+  tab.reload()
+  expect tab.value("Your phrase") == "Young pirates, sail fa"
+}
