@@ -1,4 +1,4 @@
-import test_tabs { css, role }
+import test_tabs { BrowserTab, css, role }
 import ./visitor { open_park }
 
 with test_tabs
@@ -47,4 +47,35 @@ test "the phrase is still there after a reload" {
   tab.type("Your phrase", "Young pirates, sail fa")
   tab.reload()
   expect tab.value("Your phrase") == "Young pirates, sail fa"
+}
+
+type Edit = typing | clearing | suggestion | word_list | rebuilding
+
+fn make(tab: BrowserTab, change: Edit) {
+  match change {
+    :typing => tab.type("Your phrase", " Wé zoom, ")
+    :clearing => tab.type("Your phrase", "")
+    :suggestion => for key in ["down", "down", "enter"] { tab.press_in("Your phrase", key) }
+    :word_list => {
+      tab.click("Word list")
+      tab.click("Add aboard")
+    }
+    :rebuilding => {
+      tab.click("Rider 2, pleased")
+      tab.click("Rebuild “zebra”")
+    }
+  }
+}
+
+test "a reload keeps the phrase, however it was made and however the page was opened" {
+  set_time_limit(4m)
+  tab = open_park(each("/", "/?ride=the-moon", "/?dare=7a65627261"))
+  tab.store(:local, "alphabet-coaster", `{"answers":[[1,"zebra"]]}`)
+  for change in Edit.all {
+    before = tab.value("Your phrase")
+    make(tab, change)
+    made = tab.value("Your phrase")
+    tab.reload()
+    expect made != before and tab.value("Your phrase") == made
+  }
 }
