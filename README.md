@@ -14,6 +14,7 @@ one has only been tried in Chromium.
 ## How to play
 
 - Type a phrase and press **Ride**. Start high, and make the second letter lower than the first.
+  Each tab keeps its phrase through a reload, until the tab is closed.
 - Words come from a built-in list of about 7,000. They're suggested as you type, and **Word list**
   lets you search and sort them by shape. **Show the car's reach** draws how high it can climb.
 - Give each rider what they ask for, such as three big drops and a gentle finish. There are twelve
@@ -75,9 +76,10 @@ phrase, in any call that returns. The claims are in site/src/rules.
   something (riders.stet). After 1,000 tries the search takes a fixed phrase. That this phrase and
   the regulars' get home is tested, and checked on every call.
 - **An answer is only saved for a rider whom it gets home and pleases,** and saving it leaves the
-  other riders' answers alone (progress.stet). The compiler checks that nothing but judging a ride
-  and the mute button writes to storage (app.stet). Answers aren't ridden again as they're loaded,
-  so one that was edited by hand is believed.
+  other riders' answers alone (progress.stet). The compiler checks that nothing but judging a ride,
+  changing the phrase and the mute button writes to storage (app.stet). What each of them writes is
+  only tested. Answers aren't ridden again as they're loaded, so one that was edited by hand is
+  believed.
 
 ## What's only tested
 
@@ -89,6 +91,7 @@ phrase, in any call that returns. The claims are in site/src/rules.
   tests if it alters what one of them asks for. Keep the requests, or save under a new name.
 - That the page adds an answer to those it has, for the rider whose turn it is, that it's read back
   and can be rebuilt, and that a ride for a friend's dare isn't saved.
+- That a reload keeps the phrase, however it was made.
 - The regulars' wishes, the top speed, which letter stopped a car, and the suggested words.
 - That the track never wiggles between two letters, and that the car stays within its ends.
 - The page: its figures, its messages, links and the picture. The drawings are read back at a few

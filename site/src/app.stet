@@ -1,14 +1,15 @@
 import widgets/toasts
 import ./builder { Builder }
 import ./help { HelpButton }
+import ./park
 import ./queue
 import ./report { Report }
 import ./rider_card { RiderCard }
 import ./sound { SoundButton }
 import ./stage { Stage }
 
-// Nothing is saved but a judged ride and the choice of sound.
-claim never uses Storage.set except [queue.judge, sound.SoundButton]
+// Nothing is saved but a judged ride, the phrase in the field and the choice of sound.
+claim never uses Storage.set except [queue.judge, park.set_text, sound.SoundButton]
 
 view Page() {
   <main>

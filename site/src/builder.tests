@@ -79,3 +79,12 @@ test "a reload keeps the phrase, however it was made and however the page was op
     expect made != before and tab.value("Your phrase") == made
   }
 }
+
+test "each tab keeps its own phrase" {
+  set_time_limit(120s)
+  (first, second) = (open_park(), open_park())
+  first.type("Your phrase", "the moon")
+  second.type("Your phrase", "zebra")
+  for tab in [first, second] { tab.reload() }
+  expect first.value("Your phrase") == "the moon" and second.value("Your phrase") == "zebra"
+}

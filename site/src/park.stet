@@ -1,5 +1,6 @@
 // The page's state: the phrase that's being built, and the car's trip along it.
 import router
+import storage
 import ./queue
 import ./rules/music
 import ./rules/phrase
@@ -13,6 +14,12 @@ const longest_frame = 0.25
 
 // This is room for the longest phrase with its spaces, and for some overflow to trim.
 pub const longest_text = 80
+
+const sample: Text = "wild goose chase"
+
+// Each tab keeps its own phrase through a reload. It's saved at every key, so a notice that it
+// couldn't be would never go away.
+live draft = storage.slot("alphabet-coaster-phrase", sample, area: :session, shows_notice: false)
 
 var plot = Plot(first_text())
 pub var shows_reach = false
@@ -32,11 +39,17 @@ pub live finished: Ride? = if @has_verdict { @trip?.ride } else { none }
 pub live is_pleased = @finished is some(tried) and queue.rider.request.is_met_by(tried)
 
 fn first_text() -> Text {
-  shared = router.query("ride") else return "wild goose chase"
+  shared = router.query("ride") else return @draft.value
   phrase.words_in(shared.first_bytes(longest_text)).join(" ")
 }
 
-pub fn set_text(typed: Str) { @plot = Plot(typed) }
+pub fn set_text(typed: Str) {
+  @plot = Plot(typed)
+  @draft.set(typed)
+
+  // The link's phrase would come back with a reload, in place of this one.
+  if router.query("ride") is not none { router.replace("/") }
+}
 
 // A trip counts only for the rider who took it.
 pub fn call_rider(position: Size) {

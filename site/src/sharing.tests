@@ -58,3 +58,19 @@ test "a link with an enormous phrase is cut short" {
   tab = open_park("/?ride={"zebra-".repeat(500)}")
   expect tab.value("Your phrase").size <= 80 and tab.is_disabled("Ride")
 }
+
+test "a link's phrase goes ahead of the one that the tab had, and can be typed on" {
+  tab = open_park()
+  tab.type("Your phrase", "zebra")
+  tab.visit("/?ride=the-moo")
+  for key in ["end", "n"] { tab.press_in("Your phrase", key) }
+  tab.press("s")
+  expect tab.value("Your phrase") == "the moons" and tab.address() == "/"
+}
+
+test "a dare is still there after some typing and a reload" {
+  tab = open_park("/?dare=7a65627261")
+  tab.type("Your phrase", "we")
+  tab.reload()
+  expect tab.texts(css(".rider h2")) == ["A friend"]
+}
