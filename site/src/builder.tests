@@ -88,3 +88,14 @@ test "each tab keeps its own phrase" {
   for tab in [first, second] { tab.reload() }
   expect first.value("Your phrase") == "the moon" and second.value("Your phrase") == "zebra"
 }
+
+test "going back to an earlier word offers ways to finish that word" {
+  tab = open_park()
+  tab.type("Your phrase", "wild goo chase")
+  for _ in " chase".bytes { tab.press("left") }
+  tab.press("s")
+  expect tab.texts(css(".suggestion span")) == ["goose"]
+  tab.press("down")
+  tab.press("enter")
+  expect tab.value("Your phrase") == "wild goose chase"
+}
