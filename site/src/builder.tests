@@ -99,3 +99,25 @@ test "going back to an earlier word offers ways to finish that word" {
   tab.press("enter")
   expect tab.value("Your phrase") == "wild goose chase"
 }
+
+test "a suggestion finishes the word at the caret, and changes nothing else" {
+  set_time_limit(4m)
+  tab = open_park()
+  (before, after) = each(("", " old hens"), ("Café, ", "-hens!"), ("wise old ", ""))
+
+  // The caret gets into the word by a key that types, or by keys that only move it.
+  for (typed, rest, key) in [("ze", "", "b"), ("z", "b", "e"), ("ze", "b", "right")] {
+    tab.type("Your phrase", before + typed + rest + after)
+    tab.press("escape")
+    for _ in (rest + after).chars { tab.press("left") }
+    tab.press(key)
+    tab.press("down")
+    expect tab.texts(css(".suggestion span")) == ["zebra", "zebras"]
+    tab.press("enter")
+
+    // The caret is left after the word, and after a space if that's the end of the phrase.
+    tab.press("x")
+    expect tab.value("Your phrase")
+      == if after == "" { "{before}zebra x" } else { "{before}zebrax{after}" }
+  }
+}
