@@ -15,8 +15,9 @@ one has only been tried in Chromium.
 
 - Type a phrase and press **Ride**. Start high, and make the second letter lower than the first.
   Each tab keeps its phrase through a reload, until the tab is closed.
-- Words come from a built-in list of about 7,000. They're suggested as you type, and **Word list**
-  lets you search and sort them by shape. **Show the car's reach** draws how high it can climb.
+- Words come from a built-in list of about 7,000. They're suggested as you type, for the word at
+  the caret, and **Word list** lets you search and sort them by shape. **Show the car's reach**
+  draws how high it can climb.
 - Give each rider what they ask for, such as three big drops and a gentle finish. There are twelve
   regulars, and then passers-by without end. **Hint** spells out an answer a word at a time. Your
   answers are kept in the browser.

@@ -108,7 +108,7 @@ test "a suggestion finishes the word at the caret, and changes nothing else" {
   // The caret gets into the word by a key that types, or by keys that only move it.
   for (typed, rest, key) in [("ze", "", "b"), ("z", "b", "e"), ("ze", "b", "right")] {
     tab.type("Your phrase", before + typed + rest + after)
-    tab.press("escape")
+    for away in ["down", "escape"] { tab.press(away) }
     for _ in (rest + after).chars { tab.press("left") }
     tab.press(key)
     tab.press("down")

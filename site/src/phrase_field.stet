@@ -5,9 +5,26 @@ import ./rules/suggestions { Suggestion }
 import ./word_shape { WordShape }
 
 pub view PhraseField() {
-  live offered = suggestions.suggestions_for(park.text)
-  live list =
-    combobox.choices(@offered, on.pick: park.set_text(suggestions.complete(park.text, value.word)))
+  var caret = 0
+
+  live spot = suggestions.spot_at(park.text, @caret)
+  live offered = suggestions.suggestions_for(@spot)
+  live list = combobox.choices(@offered, on.pick: pick(value.word))
+
+  fn pick(word: Str) {
+    (start, rest) = @spot.complete(word)
+    park.set_text(start + rest)
+    @caret = start.size
+    Window.place_caret("phrase", start)
+  }
+
+  fn follow_caret(selection: (Int, Int)?) { @caret = selection?.1 else park.text.size }
+
+  fn press(key: KeyEvent) {
+    // While a suggestion is highlighted, Enter has to pick that one.
+    if @list.active is none { follow_caret(key.selection) }
+    if not @list.press(key) and key.key == "Enter" { @list.close() }
+  }
 
   <div>
     <input
@@ -27,9 +44,10 @@ pub view PhraseField() {
       value={park.text}
       on.input={
         park.set_text(value)
+        follow_caret(event.selection)
         @list.start_over()
       }
-      on.keydown={if not @list.press(event) and event.key == "Enter" { @list.close() }}
+      on.keydown={press(event)}
       on.blur={@list.close()}
     />
     <combobox.Listbox list={@list} popup_label="Suggestions">

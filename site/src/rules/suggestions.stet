@@ -1,4 +1,4 @@
-// Finding words that could come next in a phrase.
+// Finding words that could go in a phrase, where the player is typing.
 import random
 import ./letters { Level }
 import ./phrase
@@ -11,10 +11,43 @@ pub type Fit = fits | too_high | too_long
 
 pub data Suggestion { word: Text, fit: Fit }
 
-// How a word would do after some letters. It isn't blamed for a stall among those.
-pub fn fit_after(before: [Level], word: Str) -> Fit {
+// Some text, cut on both sides of the word that's being typed. That's empty between two words.
+pub data Spot { before: Text, word: Text, after: Text }
+
+// The caret is a number of bytes into the text.
+pub fn spot_at(text: Str, caret: Int) -> Spot {
+  // Nothing that was typed is lost or moved.
+  claim result.before + result.word + result.after == text
+
+  var spot = Spot { before: "", word: "", after: "" }
+  for char in text.chars {
+    invariant spot.before + spot.word + spot.after + _rest == text
+
+    if not spot.after.is_empty() {
+      spot.after.push_char(char)
+    } else if not phrase.is_separator(char) {
+      spot.word.push_char(char)
+    } else if spot.before.size + spot.word.size < caret {
+      spot.before.add("{replace(edit spot.word, "")}{char}")
+    } else {
+      spot.after.push_char(char)
+    }
+  }
+
+  spot
+}
+
+// Puts a word in place of the one that's being typed. Returns the text on each side of the caret,
+// which at the end of the phrase is ready for another word.
+pub fn Spot.complete(self, word: Str) -> (Text, Text) {
+  if @after.is_empty() { ("{@before}{word} ", "") } else { ("{@before}{word}", @after) }
+}
+
+// How a word would do after some letters. It isn't blamed for a stall among those, or among any
+// that follow it.
+pub fn fit_after(before: [Level], word: Str, letters_to_follow: Size = 0) -> Fit {
   levels = before + letters.levels_of(word)
-  if levels.size > phrase.most_letters { return :too_long }
+  if levels.size + letters_to_follow > phrase.most_letters { return :too_long }
   for index in max(before.size, 1)..levels.size {
     if not run.clears(levels[0], index, levels[index]) { return :too_high }
   }
@@ -22,14 +55,16 @@ pub fn fit_after(before: [Level], word: Str) -> Fit {
   :fits
 }
 
-// Offers ways to finish the word that's being typed, or else some ideas for the next one.
-pub fn suggestions_for(text: Str) -> List<Suggestion> {
-  (done, partial) = split_last_word(text)
-  before = letters.levels_of(done)
-  var found = words.starting_with(partial.lower_ascii())
-    .map(word => Suggestion { word, fit: fit_after(before, word) })
+// Offers ways to finish the word that's being typed, or else some ideas for a new one.
+pub fn suggestions_for(spot: Spot) -> List<Suggestion> {
+  before = letters.levels_of(spot.before)
+  letters_to_follow = letters.levels_of(spot.after).size
+  var found = words.starting_with(spot.word.lower_ascii()).map(word => Suggestion {
+    word,
+    fit: fit_after(before, word, letters_to_follow: letters_to_follow),
+  })
 
-  if partial.is_empty() {
+  if spot.word.is_empty() {
     found.retain(suggestion => suggestion.fit == :fits)
     var rng = random.new(before.sum(level => Int(level)) * 100 + before.size)
     return rng.sample(found, min(found.size, most_suggestions))
@@ -40,17 +75,4 @@ pub fn suggestions_for(text: Str) -> List<Suggestion> {
   found
 }
 
-// Puts a word in place of the one that's being typed, ready for another to follow.
-pub fn complete(text: Str, word: Str) -> Text { "{split_last_word(text).0}{word} " }
-
 pub fn append(text: Str, word: Str) -> Text { "{text.trim()} {word}".trim() }
-
-fn split_last_word(text: Str) -> (Text, Text) {
-  var done = "", partial = ""
-  for char in text.chars {
-    partial.push_char(char)
-    if phrase.is_separator(char) { done.add(replace(edit partial, "")) }
-  }
-
-  (done, partial)
-}

@@ -1,10 +1,12 @@
 import ./ride { Ride }
 
+fn offered_after(text: Str) -> List<Suggestion> { suggestions_for(spot_at(text, text.size)) }
+
 test "words that fit come first, and then the shortest" {
-  expect suggestions_for("The PUM").map(suggestion => suggestion.fit).all(fit => fit == :too_high)
-  expect suggestions_for("the moo").map(suggestion => suggestion.word)
+  expect offered_after("The PUM").map(suggestion => suggestion.fit).all(fit => fit == :too_high)
+  expect offered_after("the moo").map(suggestion => suggestion.word)
     == ["moo", "mood", "moon", "moor", "mooed"]
-  expect suggestions_for("the qx").is_empty()
+  expect offered_after("the qx").is_empty()
 }
 
 test "a word fits just when the car would get home with it" (pick: u16) {
@@ -22,13 +24,31 @@ test "a word fits just when the car would get home with it" (pick: u16) {
 }
 
 test "ideas for the next word all fit, and there are none once nothing does" {
-  ideas = suggestions_for("one ")
+  ideas = offered_after("one ")
   expect ideas.size == 5 and ideas.all(idea => Ride.of("one {idea.word}")?.is_home() == true)
-  expect suggestions_for("a ").is_empty()
+  expect offered_after("a ").is_empty()
 }
 
 test "a word replaces the one that's being typed, or is added after it" {
-  expect complete("Wild, go", "goose") == "Wild, goose "
-  expect complete("wild ", "goose") == "wild goose "
+  expect spot_at("Wild, go", 8).complete("goose") == ("Wild, goose ", "")
+  expect spot_at("wild ", 5).complete("goose") == ("wild goose ", "")
+  expect spot_at("wild go, hen", 6).complete("goose") == ("wild goose", ", hen")
   expect append("wild ", "goose") == "wild goose" and append("", "goose") == "goose"
+}
+
+test "the word that's being typed is the whole of the one that the caret touches" (
+  left: Text,
+  right: Text,
+) {
+  (start, rest) = (left + each("", "a, ", "é-b"), each("", " a", "bé c") + right)
+  spot = spot_at(start + rest, start.size)
+  expect spot.before.size <= start.size and spot.after.size <= rest.size
+  expect spot.word.chars.list().all(char => not phrase.is_separator(char))
+  expect phrase.words_in(start + rest)
+    == [spot.before, spot.word, spot.after].flat_map(part => phrase.words_in(part))
+}
+
+test "the letters after a word count toward the limit" {
+  expect suggestions_for(spot_at("zeb {"a ".repeat(27)}", 3)).map(offer => offer.fit)
+    == [:fits, :too_long]
 }
