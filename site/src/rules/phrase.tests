@@ -23,3 +23,7 @@ test "any listed words that fit are accepted" (picks: List<u16>) {
   size = chosen.sum(word => word.size)
   expect (problem_with(chosen.join(" ")) is none) == (2 <= size <= 32)
 }
+
+test "a phrase can be pasted in its quotation marks" {
+  expect problem_with("“Wild horses”") is none
+}
