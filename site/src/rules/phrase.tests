@@ -27,3 +27,22 @@ test "any listed words that fit are accepted" (picks: List<u16>) {
 test "a phrase can be pasted in its quotation marks" {
   expect problem_with("“Wild horses”") is none
 }
+
+// The marks of written English, as they're typed and as a phone or a word processor sets them.
+const marks = ".,;:!?…-–—/\"“”()[] \u{a0}"
+
+test "no run of punctuation before, between or after the words changes a phrase" (
+  gaps: (List<u8>, List<u8>, List<u8>),
+) {
+  all = marks.chars.list()
+  runs = [gaps.0, [u8(each(0..all.size))] + gaps.1, gaps.2].map(
+    picks => picks.map(pick => "{all[Int(pick) % all.size]}").join("")
+  )
+  text = "{runs[0]}wild{runs[1]}horses{runs[2]}"
+  expect problem_with(text) is none and Phrase(text) == Phrase("wild horses")
+}
+
+test "a sign that stands for letters isn't quietly left out" {
+  word = each("we'll", "we’ll", "&", "r2d2", "hen@home", "100%")
+  expect problem_with("wild {word}") == some(:unlisted(word))
+}
