@@ -28,7 +28,8 @@ one has only been tried in Chromium.
 
 The brief leaves these open, so they were decided here.
 
-- A phrase has 2 to 32 letters. Case, spaces and common punctuation make no difference.
+- A phrase has 2 to 32 letters. Case, spaces and common punctuation make no difference. An
+  apostrophe or a single quotation mark counts as part of its word, and no listed word has one.
 - Friction takes one level from the car's reach for every four letters. The car only gets over a
   letter that's below its reach, so a tie is a stall.
 - Home is a platform just past the last letter, at its height. Brakes stop the car there. They also

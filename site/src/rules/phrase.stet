@@ -83,6 +83,9 @@ proof fn separators_have_no_height(char: Char) {
   claim heights_in("{char}").size == 0
 }
 
+// An apostrophe isn't one, since it stands for missing letters.
 pub fn is_separator(char: Char) -> Bool {
-  char.is_space() or char is ',' | '.' | '!' | '?' | ';' | ':' | '-' | '\u{a0}'
+  char.is_space()
+    or char is '\u{a0}' | ',' | '.' | '!' | '?' | ';' | ':' | '…' | '-' | '–' | '—' | '/'
+    or char is '"' | '“' | '”' | '(' | ')' | '[' | ']'
 }
