@@ -30,3 +30,12 @@ test "a stall names the word that it's in, at either end of that word" {
 test "the speedometer goes by the energy that the car has to spare" {
   expect caption(Car { stage: :coasting, place: 3.0, energy: 24.25, spare: 7.25 }) == "61 km/h"
 }
+
+fn advice_for(text: Str) -> Text {
+  advice(Ride.of(text) else panic("that phrase can't be built")) else panic("that ride gets home")
+}
+
+test "a ride that starts at Z isn't told to start higher" {
+  expect advice_for("zebra zebra")
+    == "By then it could get over nothing higher than X. No start is high enough, so try a lower letter there."
+}
