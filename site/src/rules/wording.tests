@@ -1,3 +1,6 @@
+import ./track { Track, span }
+import ./words
+
 test "each kind of wish is worded, and measured from the right figure" {
   tried = Ride.of("red panda") else panic("that phrase can't be built")
   rows: List<(Wish, Text, Text)> = [
@@ -38,4 +41,16 @@ fn advice_for(text: Str) -> Text {
 test "a ride that starts at Z isn't told to start higher" {
   expect advice_for("zebra zebra")
     == "By then it could get over nothing higher than X. No start is high enough, so try a lower letter there."
+}
+
+test "the advice is to start higher just when a car from Z would get past that letter" (
+  picks: List<u16>,
+) {
+  text = picks[..min(picks.size, 3)].map(pick => words.all[Int(pick) % words.all.size]).join(" ")
+  tried = Ride.of("{each("we", "zoo", "red", "cab a a a a a")} {text}") else return
+  index = tried.stalled_before() else return
+  var levels = tried.phrase.levels
+  levels[0] = 25
+  would_help = run.Run(Track { levels }).marks.any(mark => mark.point == index * span)
+  expect advice_for(tried.phrase.text()).contains("Start higher") == would_help
 }
