@@ -94,7 +94,8 @@ phrase, in any call that returns. The claims are in site/src/rules.
 - That the page adds an answer to those it has, for the rider whose turn it is, that it's read back
   and can be rebuilt, and that a ride for a friend's dare isn't saved.
 - That a reload keeps the phrase, however it was made.
-- The regulars' wishes, the top speed, which letter stopped a car, and the suggested words.
+- The regulars' wishes, the top speed, which letter stopped a car, the advice, and the suggested
+  words.
 - That the track never wiggles between two letters, and that the car stays within its ends.
 - The page: its figures, its messages, links and the picture. The drawings are read back at a few
   pixels. The order of the notes is tested, but nobody has listened to them.

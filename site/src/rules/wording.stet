@@ -50,9 +50,27 @@ pub fn advice(tried: Ride) -> Text? {
     return "The second letter has to be lower than the first, or the car can't roll forward."
   }
 
-  match run.highest_cleared(tried.phrase.levels[0], index) {
-    some(level) => "By then it could get over nothing higher than {letter_at(level)}. Start higher, or try lower letters."
-    none => "Friction had taken all its energy. Start higher, or try a shorter phrase."
+  levels = tried.phrase.levels
+  would_height_help = run.clears(letters.top_level, index, levels[index])
+  match run.highest_cleared(levels[0], index) {
+    some(level) => {
+      remedy = if would_height_help {
+        "Start higher, or try lower letters."
+      } else {
+        "No start is high enough, so try a lower letter there."
+      }
+
+      "By then it could get over nothing higher than {letter_at(level)}. {remedy}"
+    }
+    none => {
+      remedy = if would_height_help {
+        "Start higher, or try a shorter phrase."
+      } else {
+        "Try a shorter phrase."
+      }
+
+      "Friction had taken all its energy. {remedy}"
+    }
   }
 }
 
