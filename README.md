@@ -45,8 +45,9 @@ The track and the car are worked out in whole numbers, at 32 points a letter. Th
 phrase, in any call that returns. The claims are in site/src/rules.
 
 - **A ride has one height for each letter that was typed, in order,** from A at 0 to Z at 25, and
-  all its words are in the list (letters.stet, phrase.stet, words.stet). Where one word ends and the
-  next begins is only tested, and so is that a fair phrase is never refused.
+  all its words are in the list (letters.stet, phrase.stet, words.stet). A phrase of 2 to 32 letters
+  is never refused if all its words are found there (plot.stet). Where one word ends and the next
+  begins is only tested, and so is that every listed word is found.
 - **The track passes through every letter's height in order,** and between two letters it's never
   above the higher or below the lower (track.stet).
 - **The track that's laid out for drawing is the one that's ridden,** at each of its points, for the
@@ -65,15 +66,17 @@ phrase, in any call that returns. The claims are in site/src/rules.
   letters can stop it (run.stet).
 - **Drops are counted from the letters' whole-number heights.** Each is a whole unbroken fall with
   the right depth, none is listed twice, and none is missed. The rider, the note under the phrase
-  and the tags on the track all get the number that fall 10 levels or more, and each tag has its
-  drop's depth (drops.stet, layout.stet). Showing the note and placing the tags is only tested.
+  and the tags on the track all get the number that fall 10 levels or more, and each of those has
+  one tag, with its depth (drops.stet, layout.stet). Showing the note and placing the tags is only
+  tested.
 - **A rider is pleased by just those rides that get home and grant all their wishes.** What each
   wish means is written out apart from the code, from the letters' heights alone (request.stet).
   That covers the rounded speeds at the finish and over the hilltops (ride.stet). The wording of a
   wish is only tested.
 - **Each request comes from a phrase that has completed the ride,** and that phrase meets all of its
   wishes. This is checked on every call that makes a request, a friend's dare included, and the
-  proof is that there's no other way to make one (request.stet).
+  proof is that there's no other way to make one (request.stet). A dare's comes from the letters in
+  its link, once they've been decoded (riders.stet).
 - **The search for a passer-by's request ends,** and every passer-by and every dare asks for
   something (riders.stet). After 1,000 tries the search takes a fixed phrase. That this phrase and
   the regulars' get home is tested, and checked on every call.

@@ -23,6 +23,10 @@ pub type Layout {
   claim every i, height in @heights { identical(height, in_levels(@track.height(first_point + i))) }
   claim @big_drops.size == drops.big_drop_count(levels_on(@signs))
   claim every drop in @big_drops { drops.is_drop(levels_on(@signs), drop) and drop.depth >= 10 }
+  // No drop is tagged twice, in place of another.
+  claim every later in 0..@big_drops.size {
+    every earlier in 0..later { @big_drops[earlier].to < @big_drops[later].from }
+  }
 
 pub spec fn levels_on(signs: [Sign]) -> List<letters.Level> { signs.map(sign => sign.level) }
 

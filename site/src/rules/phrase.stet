@@ -12,7 +12,13 @@ pub type Phrase { pub readonly words: List<Text>, pub readonly levels: List<lett
   claim @levels == heights_in(@words.join(" "))
   claim fewest_letters <= @levels.size <= most_letters
 
+// The limits are written out, so that a slip in the constants is caught.
+pub spec fn can_be_built(text: Str) -> Bool {
+  2 <= heights_in(text).size <= 32 and every word in words_in(text) { words.is_listed(word) }
+}
+
 pub fn Phrase.new(text: Str) -> Phrase {
+  claim succeeds == can_be_built(text)
   claim if succeeds {
     result.words == words_in(text) and result.levels == heights_in(text)
   }

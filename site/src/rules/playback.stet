@@ -46,7 +46,7 @@ spec fn Car.is_partway(self, from: Waypoint, to: Waypoint, share: F64) -> Bool {
   height = (F64(from.height) + F64(to.height - from.height) * share) / unit
   0.0 <= share <= 1.0
     and (@place - place).abs() <= rounding
-    and @spare >= -rounding
+    and @spare >= 0.0
     and (height + @spare - @energy).abs() <= rounding
     and F64(to.energy) / unit - rounding <= @energy <= F64(from.energy) / unit + rounding
 }

@@ -24,6 +24,7 @@ pub fn Plot.new(text: Str) -> Plot {
 
 // Returns false unless the text is a phrase that can be built.
 pub fn Plot.send_car(edit self) -> Bool {
+  claim result == phrase.can_be_built(@text)
   claim @text == old @text and (not result or @trip is not none)
 
   @trip = Playback(Ride.of(@text) else return false)

@@ -43,6 +43,7 @@ pub fn Ride.new(take built: Phrase) -> Ride {
 
 // Returns none if the text isn't a phrase that can be built.
 pub fn Ride.of(text: Str) -> Ride? {
+  claim (result is not none) == phrase.can_be_built(text)
   claim if result is some(made) { made.run.track.levels == letters.heights_in(text) }
 
   Ride(Phrase(text) catch _ { return none })

@@ -1,5 +1,6 @@
 // The queue of riders. The regulars come first, and after them the passers-by never run out.
 import random { Rng }
+import ./letters
 import ./request { Request, Topic }
 import ./ride { Ride }
 
@@ -42,6 +43,9 @@ pub fn face_at(number: Size) -> Text {
 // A friend's dare asks for what their own phrase did. Returns none unless that phrase gets home.
 pub fn daring_friend(phrase: Str) -> Rider? {
   claim if result is some(friend) { friend.request.wishes.size > 0 }
+  claim if result is some(friend) {
+    friend.request.source.phrase.levels == letters.heights_in(phrase)
+  }
 
   request = try request_from(phrase, [:drops, :finish, :crest, :length, :plunge])
   Rider { name: "A friend", face: "😈", remark: "I built a ride that does this. Can you?", request }
