@@ -11,6 +11,28 @@ one has only been tried in Chromium.
     stet test           # runs the tests, for which the page needs Chromium
     stet release        # writes the site to site/dist
 
+## Questions for the owner
+
+The brief doesn't settle these. Each says what the page does today, and then the alternative.
+
+1. **Is a doubled letter a hilltop?** It isn't, so "tossed" crawls over its SS and is told "no
+   hilltop". Counting it would please more riders, but could change what passers-by ask for under
+   answers that are already saved.
+2. **Must every stalled car roll back?** One that ties with a very gentle crest, as in "piano" or
+   "vulture", stops just short of the top, and friction holds it there. Sending it back would need a
+   push, or friction that lets go.
+3. **Should saved answers be ridden again as they load?** They're believed. One that was edited by
+   hand, or whose word has since left the list, still counts, and its rider offers no hint. Checking
+   would cost a few rides for each answer at every load.
+4. **Should the page say when saved answers can't be read?** It starts afresh without a word, even
+   if just one of them is damaged, and the next save moves the old text to the key
+   "alphabet-coaster.unread". It could warn the player, or keep the answers that it can read.
+5. **Should more of a player's work be kept?** A new answer replaces that rider's old one, an answer
+   to a dare isn't kept, **Rebuild** replaces the phrase in the field, and closing the tab loses it.
+   A list of past rides would cover them all.
+6. **Should words be offered as fitting after a letter that stalls the car?** They are, as after
+   "maze", since each word is judged on its own letters. The page could offer none.
+
 ## How to play
 
 - Type a phrase and press **Ride**. Start high, and make the second letter lower than the first.
@@ -36,6 +58,8 @@ The brief leaves these open, so they were decided here.
   settle a car that has rolled back once, and they only ever take energy away.
 - A drop lasts while each letter is lower than the one before, so a doubled letter ends it. It's big
   if it falls 10 levels or more. A rider who asks for three wants exactly three.
+- A hilltop is a letter that's higher than those on both sides, and a crawl over one is under
+  25 km/h.
 - A level is 2 m. A finish is gentle under 40 km/h, and flying at 90 or more. Riders judge the same
   rounded speeds that the page shows. The ride is played at twice its real speed.
 
@@ -60,8 +84,9 @@ phrase, in any call that returns. The claims are in site/src/rules.
   has more energy than the one before. After its release it's always between two neighboring
   waypoints, or at the last. Its energy is between theirs, and is its height plus the spare energy
   that the speedometer goes by, to within a billionth of a level (waypoints.stet, playback.stet).
-  That it hasn't overrun the stretch between the two is checked on every call. How fast it moves
-  across the screen is only tested.
+  It stays within that stretch because the code holds it there, so a slip in the timing wouldn't be
+  caught by a proof or a check. How fast it moves across the screen, and that its energy doesn't
+  rise within a stretch, are only tested.
 - **The car gets home just when every later letter is below its reach,** so nothing between the
   letters can stop it (run.stet).
 - **Drops are counted from the letters' whole-number heights.** Each is a whole unbroken fall with
