@@ -42,6 +42,53 @@ test "the word list can leave out what the car couldn't clear" {
   expect tab.texts(css(".pick")) == ["panda"]
 }
 
+test "no new word is offered once the car has stalled" {
+  tab = open_park()
+  tab.type("Your phrase", "the old ")
+  expect tab.count(css(".suggestion")) == 5
+  for stalled in ["maze ", "the lazy dog "] {
+    tab.type("Your phrase", stalled)
+    expect tab.texts(css(".suggestion")) == []
+  }
+}
+
+test "a word that's begun after a stall can be finished, and is marked" {
+  tab = open_park()
+  tab.type("Your phrase", "maze fe")
+  expect tab.texts(css(".suggestion span")).has("fed")
+  expect tab.texts(css(".suggestion small")) == List.filled(5, Text("stalls earlier"))
+}
+
+test "a word isn't blamed for a stall that comes after it" {
+  tab = open_park()
+  tab.type("Your phrase", "wild goo zoo")
+  for _ in " zoo".bytes { tab.press("left") }
+  tab.press("s")
+  expect tab.texts(css(".suggestion")) == ["goose"]
+}
+
+const stall_notice = "The car stalls before the end of this phrase."
+
+test "after a stall the narrowed word list is empty, and says why" {
+  set_time_limit(120s)
+  tab = open_park()
+  tab.type("Your phrase", "maze")
+  tab.click("Word list")
+  expect tab.count(css(".pick")) > 0 and not tab.is_visible(stall_notice)
+  tab.click("Only words that the car could clear next")
+  expect tab.count(css(".pick")) == 0 and tab.is_visible(stall_notice)
+  tab.type("Search the words", "fed")
+  expect tab.count(css(".pick")) == 0 and tab.is_visible(stall_notice)
+}
+
+test "the word list doesn't speak of a stall when it's only that no word fits" {
+  tab = open_park()
+  tab.type("Your phrase", "a")
+  tab.click("Word list")
+  tab.click("Only words that the car could clear next")
+  expect tab.count(css(".pick")) == 0 and not tab.is_visible(stall_notice)
+}
+
 test "the phrase is still there after a reload" {
   tab = open_park()
   tab.type("Your phrase", "Young pirates, sail fa")
