@@ -46,6 +46,10 @@ pub fn Spot.complete(self, word: Str) -> (Text, Text) {
 // How a word would do after some letters. It isn't blamed for a stall among those, or among any
 // that follow it.
 pub fn fit_after(before: [Level], word: Str, letters_to_follow: Size = 0) -> Fit {
+  spec through_word = before + letters.levels_of(word)
+  claim (result == :fits)
+    == (run.clears_every_letter(through_word) and through_word.size + letters_to_follow <= 32)
+
   levels = before + letters.levels_of(word)
   if levels.size + letters_to_follow > phrase.most_letters { return :too_long }
   for index in max(before.size, 1)..levels.size {
@@ -57,6 +61,13 @@ pub fn fit_after(before: [Level], word: Str, letters_to_follow: Size = 0) -> Fit
 
 // Offers ways to finish the word that's being typed, or else some ideas for a new one.
 pub fn suggestions_for(spot: Spot) -> List<Suggestion> {
+  // Nobody is led to build on a word that the car can't get to the end of.
+  claim every offer in result {
+    if offer.fit == :fits {
+      run.clears_every_letter(letters.levels_of(spot.before + offer.word))
+    }
+  }
+
   before = letters.levels_of(spot.before)
   letters_to_follow = letters.levels_of(spot.after).size
   var found = words.starting_with(spot.word.lower_ascii()).map(word => Suggestion {

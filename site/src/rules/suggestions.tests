@@ -23,6 +23,16 @@ test "a word fits just when the car would get home with it" (pick: u16) {
   expect fit_after(letters.levels_of(start), word) == expected
 }
 
+test "a word is only offered as fitting if a real car gets to its end" (picks: List<u16>) {
+  start = picks[..min(picks.size, 2)].map(pick => words.all[Int(pick) % words.all.size]).join(" ")
+  before = "{each("", "zoo ")}{start} "
+  spot = Spot { before, word: each("", "a", "fe"), after: each("", " zoo") }
+  for offer in suggestions_for(spot).filter(offer => offer.fit == :fits) {
+    if letters.levels_of(before + offer.word).size == 1 { continue }
+    expect Ride.of(before + offer.word)?.is_home() == true
+  }
+}
+
 test "ideas for the next word all fit, and there are none once nothing does" {
   ideas = offered_after("one ")
   expect ideas.size == 5 and ideas.all(idea => Ride.of("one {idea.word}")?.is_home() == true)
