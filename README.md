@@ -30,8 +30,6 @@ The brief doesn't settle these. Each says what the page does today, and then the
 5. **Should more of a player's work be kept?** A new answer replaces that rider's old one, an answer
    to a dare isn't kept, **Rebuild** replaces the phrase in the field, and closing the tab loses it.
    A list of past rides would cover them all.
-6. **Should words be offered as fitting after a letter that stalls the car?** They are, as after
-   "maze", since each word is judged on its own letters. The page could offer none.
 
 ## How to play
 
@@ -62,6 +60,10 @@ The brief leaves these open, so they were decided here.
   25 km/h.
 - A level is 2 m. A finish is gentle under 40 km/h, and flying at 90 or more. Riders judge the same
   rounded speeds that the page shows. The ride is played at twice its real speed.
+- A word is shown as fitting only if the car would clear every letter from the start of the phrase
+  to the end of that word. It's never blamed for a stall that comes after it. After a stall no new
+  word is offered, the ways to finish one are marked "stalls earlier", and the narrowed word list is
+  empty and says why.
 
 ## What's proved
 
@@ -89,6 +91,11 @@ phrase, in any call that returns. The claims are in site/src/rules.
   rise within a stretch, are only tested.
 - **The car gets home just when every later letter is below its reach,** so nothing between the
   letters can stop it (run.stet).
+- **A word is judged to fit just when the car would clear every letter up to its end,** and the
+  phrase has room for it. It's judged to stall earlier just when the letters before it stall the
+  car, and no suggestion is passed as fitting unless the car would get to its end
+  (suggestions.stet). Which words are picked, finding the one at the caret, showing the marks and
+  narrowing the word list are only tested.
 - **Drops are counted from the letters' whole-number heights.** Each is a whole unbroken fall with
   the right depth, none is listed twice, and none is missed. The rider, the note under the phrase
   and the tags on the track all get the number that fall 10 levels or more, and each of those has
@@ -122,8 +129,7 @@ phrase, in any call that returns. The claims are in site/src/rules.
 - That the page adds an answer to those it has, for the rider whose turn it is, that it's read back
   and can be rebuilt, and that a ride for a friend's dare isn't saved.
 - That a reload keeps the phrase, however it was made.
-- The regulars' wishes, the top speed, which letter stopped a car, the advice, and the suggested
-  words.
+- The regulars' wishes, the top speed, which letter stopped a car, and the advice.
 - That the track never wiggles between two letters, and that the car stays within its ends.
 - The page: its figures, its messages, links and the picture. The drawings are read back at a few
   pixels. The order of the notes is tested, but nobody has listened to them.

@@ -64,6 +64,7 @@ view SuggestionRow(suggestion: Suggestion) {
       :fits => {}
       :too_high => <small>"too high"</small>
       :too_long => <small>"too long"</small>
+      :stalls_earlier => <small>"stalls earlier"</small>
     }
   </div>
 }

@@ -6,6 +6,7 @@ header { display: flex; align-items: center; justify-content: space-between; gap
 h2 { font: 800 1.15rem var(--font-heading) }
 
 .words { height: 55dvh; max-height: 55dvh }
+.stalled { align-content: center; color: var(--rose); text-align: center }
 
 .pick { display: flex; align-items: center; gap: 0.5rem; color: var(--mint) }
 .pick span { min-width: 6rem; color: var(--cream); font-weight: 700; text-align: start }

@@ -50,17 +50,21 @@ pub view WordList(on.pick: Text, on.close) {
       <input type="checkbox" role="switch" checked={edit @is_narrowed}/>
       "Only words that the car could clear next"
     </label>
-    <data_table.Table table={@table} label="Words" class="words" cards={false}>
-      view cell(entry, field) {
-        if field == "word" {
-          <button class="plain pick" aria-label="Add {entry.word}" on.click={on.pick(entry.word)}>
-            <span>{entry.word}</span>
-            <WordShape word={entry.word}/>
-          </button>
-        } else {
-          {@table.cell_text(entry, field)}
+    if @is_narrowed and suggestions.stalls_in(@before) {
+      <p class="words stalled" role="status">"The car stalls before the end of this phrase."</p>
+    } else {
+      <data_table.Table table={@table} label="Words" class="words" cards={false}>
+        view cell(entry, field) {
+          if field == "word" {
+            <button class="plain pick" aria-label="Add {entry.word}" on.click={on.pick(entry.word)}>
+              <span>{entry.word}</span>
+              <WordShape word={entry.word}/>
+            </button>
+          } else {
+            {@table.cell_text(entry, field)}
+          }
         }
-      }
-    </data_table.Table>
+      </data_table.Table>
+    }
   </dialog.Dialog>
 }

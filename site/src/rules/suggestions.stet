@@ -7,7 +7,7 @@ import ./words
 
 pub const most_suggestions = 5
 
-pub type Fit = fits | too_high | too_long
+pub type Fit = fits | too_high | too_long | stalls_earlier
 
 pub data Suggestion { word: Text, fit: Fit }
 
@@ -43,20 +43,28 @@ pub fn Spot.complete(self, word: Str) -> (Text, Text) {
   if @after.is_empty() { ("{@before}{word} ", "") } else { ("{@before}{word}", @after) }
 }
 
-// How a word would do after some letters. It isn't blamed for a stall among those, or among any
-// that follow it.
+// Whether the car stalls somewhere among these letters.
+pub fn stalls_in(levels: [Level]) -> Bool {
+  claim result == not run.clears_every_letter(levels)
+
+  for index in 1..levels.size {
+    if not run.clears(levels[0], index, levels[index]) { return true }
+  }
+
+  false
+}
+
+// How a word would do after some letters. It isn't blamed for a stall among any that follow it.
 pub fn fit_after(before: [Level], word: Str, letters_to_follow: Size = 0) -> Fit {
   spec through_word = before + letters.levels_of(word)
   claim (result == :fits)
     == (run.clears_every_letter(through_word) and through_word.size + letters_to_follow <= 32)
+  claim (result == :stalls_earlier) == not run.clears_every_letter(before)
 
+  if stalls_in(before) { return :stalls_earlier }
   levels = before + letters.levels_of(word)
   if levels.size + letters_to_follow > phrase.most_letters { return :too_long }
-  for index in max(before.size, 1)..levels.size {
-    if not run.clears(levels[0], index, levels[index]) { return :too_high }
-  }
-
-  :fits
+  if stalls_in(levels) { :too_high } else { :fits }
 }
 
 // Offers ways to finish the word that's being typed, or else some ideas for a new one.
@@ -64,7 +72,7 @@ pub fn suggestions_for(spot: Spot) -> List<Suggestion> {
   // Nobody is led to build on a word that the car can't get to the end of.
   claim every offer in result {
     if offer.fit == :fits {
-      run.clears_every_letter(letters.levels_of(spot.before + offer.word))
+      run.clears_every_letter(letters.levels_of(spot.before) + letters.levels_of(offer.word))
     }
   }
 

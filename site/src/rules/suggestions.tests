@@ -39,6 +39,12 @@ test "ideas for the next word all fit, and there are none once nothing does" {
   expect offered_after("a ").is_empty()
 }
 
+test "a stall before a word takes the place of any other mark" {
+  // On their own, "fed" would fit, "few" be too high, and both be too long in the second phrase.
+  offers = offered_after(each("maze fe", "maze {"a ".repeat(27)}fe", "a a fe"))
+  expect offers.size == 5 and offers.all(offer => offer.fit == :stalls_earlier)
+}
+
 test "a word replaces the one that's being typed, or is added after it" {
   expect spot_at("Wild, go", 8).complete("goose") == ("Wild, goose ", "")
   expect spot_at("wild ", 5).complete("goose") == ("wild goose ", "")
