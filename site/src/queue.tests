@@ -1,6 +1,6 @@
 // What a tab knows of the queue when it loads.
 import test_tabs { BrowserTab, css }
-import ./visitor { open_park }
+import ./visitor { open_park, ride_to_the_end }
 
 with test_tabs
 
@@ -41,4 +41,51 @@ test "a dare puts the friend first, until another rider is chosen" {
   expect name(tab) == "Nan"
   tab.visit(dare)
   expect name(tab) == "A friend"
+}
+
+// The first of these picks the rider whose turn it already is, unless there's a dare.
+type Choosing = first_face | other_face | later_riders | earlier_riders | next_rider
+
+fn choose(tab: BrowserTab, way: Choosing) {
+  match way {
+    :first_face => tab.click("Rider 1")
+    :other_face => tab.click("Rider 7")
+    :later_riders => tab.click("Later riders")
+    :earlier_riders => tab.click("Earlier riders")
+    :next_rider => {
+      ride_to_the_end(tab, "zebra")
+      tab.click("Next rider")
+    }
+  }
+}
+
+test "a reload keeps the rider and the phrase, however the one was chosen and the page opened" {
+  set_time_limit(4m)
+  tab = open_park(each("/", "/?ride=the-moon", dare, "{dare}&ride=the-moon", "/?dare=7"))
+  for way in Choosing.all {
+    tab.store(:local, "alphabet-coaster", none)
+    choose(tab, way)
+    (chosen, phrase) = (name(tab), tab.value("Your phrase"))
+
+    // Another tab pleases some riders, so that the first who's waiting is none of those chosen.
+    tab.store(:local, "alphabet-coaster", `{"answers":[[0,"zebra"],[1,"zebra"],[6,"zebra"]]}`)
+    tab.reload()
+    expect name(tab) == chosen and tab.value("Your phrase") == phrase
+  }
+}
+
+test "a link with both a dare and a phrase keeps its friend through typing and a reload" {
+  tab = open_park("{dare}&ride=the-moon")
+  tab.type("Your phrase", "we")
+  tab.reload()
+  expect name(tab) == "A friend" and tab.value("Your phrase") == "we"
+}
+
+test "a tab with no choice starts at the first waiting rider, whatever another tab chose" {
+  set_time_limit(120s)
+  (first, second) = (open_park(), open_park())
+  second.click("Rider 7")
+  ride_to_the_end(first, "zebra")
+  first.reload()
+  expect name(first) == "Zed" and name(second) == "Vix"
 }
