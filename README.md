@@ -40,7 +40,7 @@ The brief doesn't settle these. Each says what the page does today, and then the
   draws how high it can climb.
 - Give each rider what they ask for, such as three big drops and a gentle finish. There are twelve
   regulars, and then passers-by without end. **Hint** spells out an answer a word at a time. Your
-  answers are kept in the browser.
+  answers are kept in the browser, and each tab keeps the rider whom you chose through a reload.
 - Every ride ends with a picture to save and a link to copy. If it got home, **Dare a friend** makes
   a link that asks them to match it.
 
@@ -64,6 +64,15 @@ The brief leaves these open, so they were decided here.
   to the end of that word. It's never blamed for a stall that comes after it. After a stall no new
   word is offered, the ways to finish one are marked "stalls earlier", and the narrowed word list is
   empty and says why.
+
+## The rules of the queue
+
+- A reload never changes a rider whom the player chose, and one tab's choice never changes
+  another's. A face, an arrow and **Next rider** all make a choice, even the face of the rider whose
+  turn it is. A tab with no choice, or an unreadable one, starts at the first waiting rider. Hints
+  start over.
+- A dare's link puts the friend first, until the player chooses another rider. That takes the dare
+  out of the address. After a dare, **Next rider** goes on from the rider who was chosen before it.
 
 ## What's proved
 
@@ -114,9 +123,9 @@ phrase, in any call that returns. The claims are in site/src/rules.
   the regulars' get home is tested, and checked on every call.
 - **An answer is only saved for a rider whom it gets home and pleases,** and saving it leaves the
   other riders' answers alone (progress.stet). The compiler checks that nothing but judging a ride,
-  changing the phrase and the mute button writes to storage (app.stet). What each of them writes is
-  only tested. Answers aren't ridden again as they're loaded, so one that was edited by hand is
-  believed.
+  changing the phrase, choosing a rider and the mute button writes to storage (app.stet). What each
+  of them writes is only tested. Answers aren't ridden again as they're loaded, so one that was
+  edited by hand is believed.
 
 ## What's only tested
 
@@ -128,7 +137,7 @@ phrase, in any call that returns. The claims are in site/src/rules.
   tests if it alters what one of them asks for. Keep the requests, or save under a new name.
 - That the page adds an answer to those it has, for the rider whose turn it is, that it's read back
   and can be rebuilt, and that a ride for a friend's dare isn't saved.
-- That a reload keeps the phrase, however it was made.
+- That a reload keeps the phrase, however it was made, and the rider, however they were chosen.
 - The regulars' wishes, the top speed, which letter stopped a car, and the advice.
 - That the track never wiggles between two letters, and that the car stays within its ends.
 - The page: its figures, its messages, links and the picture. The drawings are read back at a few
@@ -137,7 +146,7 @@ phrase, in any call that returns. The claims are in site/src/rules.
 ## The code
 
 site/src/rules has the rules, with no page in them, and site/src/drawing paints the canvas.
-park.stet and queue.stet hold the state, and the other files in site/src are views.
+park.stet, queue.stet and address.stet hold the state, and the other files in site/src are views.
 
 The page uses Stet's look, icons, dialog, toasts, combobox and data_table. It leaves zoomable,
 because the camera frames and follows the ride by itself. It leaves tabs for the queue of riders,

@@ -8,8 +8,8 @@ import ./rider_card { RiderCard }
 import ./sound { SoundButton }
 import ./stage { Stage }
 
-// Nothing is saved but a judged ride, the phrase in the field and the choice of sound.
-claim never uses Storage.set except [queue.judge, park.set_text, sound.SoundButton]
+// Nothing is saved but a judged ride, the phrase in the field and the choices of rider and sound.
+claim never uses Storage.set except [queue.judge, park.set_text, queue.call, sound.SoundButton]
 
 view Page() {
   <main>

@@ -1,6 +1,7 @@
 // The page's state: the phrase that's being built, and the car's trip along it.
 import router
 import storage
+import ./address
 import ./queue
 import ./rules/music
 import ./rules/phrase
@@ -46,16 +47,13 @@ fn first_text() -> Text {
 pub fn set_text(typed: Str) {
   @plot = Plot(typed)
   @draft.set(typed)
-
-  // The link's phrase would come back with a reload, in place of this one.
-  if router.query("ride") is not none { router.replace("/") }
+  address.forget_phrase()
 }
 
 // A trip counts only for the rider who took it.
 pub fn call_rider(position: Size) {
-  if queue.is_turn_of(position) { return }
+  if not queue.is_turn_of(position) { @plot.end_trip() }
   queue.call(position)
-  @plot.end_trip()
 }
 
 pub fn set_shows_reach(is_on: Bool) { @shows_reach = is_on }

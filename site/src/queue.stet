@@ -2,6 +2,7 @@
 import router
 import storage
 import widgets/toasts
+import ./address
 import ./rules/dares
 import ./rules/progress { Answer, Progress }
 import ./rules/ride { Ride }
@@ -9,7 +10,11 @@ import ./rules/riders { Rider }
 
 live progress = storage.slot("alphabet-coaster", Progress())
 
-pub var number: Size = first_waiting(0)
+// Each tab keeps the rider who was last chosen in it through a reload.
+live choice =
+  storage.slot<Size?>("alphabet-coaster-rider", none, area: :session, shows_notice: false)
+
+pub var number: Size = saved_choice() else first_waiting(0)
 pub var hints_given = 0
 
 // A friend who sent a dare goes ahead of the queue.
@@ -25,6 +30,12 @@ task warn_of_damaged_dare {
   }
 }
 
+// The queue is shown a stretch at a time, so there has to be room to number the rest of that.
+fn saved_choice() -> Size? {
+  chosen = try @choice.value
+  if chosen <= Size.largest() - riders.regular_count { chosen } else { none }
+}
+
 pub fn is_turn_of(position: Size) -> Bool { @friend is none and @number == position }
 
 pub fn answer_for(position: Size) -> Text? { @progress.value.answer_for(position) }
@@ -36,10 +47,13 @@ pub fn first_waiting(from: Size) -> Size {
   position
 }
 
+// It's a choice even if it's already that rider's turn.
 pub fn call(position: Size) {
+  if not is_turn_of(position) { @hints_given = 0 }
   @number = position
   @friend = none
-  @hints_given = 0
+  @choice.set(position)
+  address.forget_dare()
 }
 
 pub fn give_hint() { @hints_given += 1 }

@@ -89,3 +89,36 @@ test "a tab with no choice starts at the first waiting rider, whatever another t
   first.reload()
   expect name(first) == "Zed" and name(second) == "Vix"
 }
+
+test "a tab whose choice can't be read starts at the first waiting rider" {
+  set_time_limit(4m)
+  tab = open_park()
+  tab.store(:local, "alphabet-coaster", `{"answers":[[0,"zebra"]]}`)
+
+  // The last is the largest Size, and leaves no room for the riders who are shown beside it.
+  for text in ["[nonsense", "", `"6"`, "-1", "6.5", "99999999999999999999", "72057594037927936"] {
+    tab.store(:session, "alphabet-coaster-rider", text)
+    tab.reload()
+    expect name(tab) == "Zed" and tab.attribute("Rider 2", "aria-pressed") == "true"
+  }
+
+  tab.click("Rider 7")
+  tab.reload()
+  expect name(tab) == "Vix"
+}
+
+test "choosing the rider whose turn it is keeps their hints" {
+  tab = open_park()
+  tab.click("Hint")
+  tab.click("Rider 1")
+  expect tab.texts(css(".hint")) == ["wild ······"]
+}
+
+test "after a dare, the queue goes on from the rider who was chosen before it" {
+  tab = open_park()
+  tab.click("Rider 7")
+  tab.visit(dare)
+  ride_to_the_end(tab, "zebra")
+  tab.click("Next rider")
+  expect name(tab) == "Vix" and tab.address() == "/" and tab.is_focused("Your phrase")
+}
