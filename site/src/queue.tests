@@ -122,3 +122,22 @@ test "after a dare, the queue goes on from the rider who was chosen before it" {
   tab.click("Next rider")
   expect name(tab) == "Vix" and tab.address() == "/" and tab.is_focused("Your phrase")
 }
+
+const unread_notice = "Your saved answers couldn't be read, so the queue starts again."
+
+test "the page says when saved answers can't be read, starts afresh, and sets them aside" {
+  set_time_limit(120s)
+  damaged = each(`{"answers":[[0,"zebra"],[1,7],[2,"wild goose chases"]]}`, "[nonsense")
+  tab = open_park()
+  expect not tab.is_visible(unread_notice)
+  tab.store(:local, "alphabet-coaster", damaged)
+  for _ in 0..2 {
+    tab.reload()
+    expect tally(tab) == "0 happy riders" and name(tab) == "Pip" and tab.is_visible(unread_notice)
+  }
+
+  ride_to_the_end(tab, "zebra")
+  tab.reload()
+  expect tally(tab) == "1 happy rider" and not tab.is_visible(unread_notice)
+  expect tab.stored(:local, "alphabet-coaster.unread") == damaged
+}
