@@ -1,5 +1,5 @@
 // What a tab knows of the queue when it loads.
-import test_tabs { BrowserTab, css }
+import test_tabs { BrowserTab, css, wait }
 import ./visitor { open_park, ride_to_the_end }
 
 with test_tabs
@@ -140,4 +140,29 @@ test "the page says when saved answers can't be read, starts afresh, and sets th
   tab.reload()
   expect tally(tab) == "1 happy rider" and not tab.is_visible(unread_notice)
   expect tab.stored(:local, "alphabet-coaster.unread") == damaged
+}
+
+test "whichever part of the saved answers is damaged, they're all there or the page says why not" {
+  set_time_limit(4m)
+  parts: List<Text> = ["\{", `"answers"`, ":", `[[0,"zebra"],`, "[", "1", ",", `"zebra"`, "]]", "}"]
+  damage = each("", "null", `"zoo"`, "0")
+  tab = open_park()
+  for index in 0..parts.size {
+    text = parts[..index].join("") + damage + parts[index + 1..].join("")
+    tab.store(:local, "alphabet-coaster", text)
+    tab.reload()
+    expect tally(tab)
+      == if tab.is_visible(unread_notice) { "0 happy riders" } else { "2 happy riders" }
+  }
+}
+
+test "the notice is given whoever's turn it is, and waits to be read" {
+  set_time_limit(120s)
+  (link, whose) = each(("/", "Vix"), (dare, "A friend"))
+  tab = open_park()
+  tab.click("Rider 7")
+  tab.store(:local, "alphabet-coaster", each("", `{"answers":null}`))
+  tab.visit(link)
+  wait(12s)
+  expect name(tab) == whose and tab.is_visible(unread_notice)
 }
