@@ -24,10 +24,7 @@ The brief doesn't settle these. Each says what the page does today, and then the
 3. **Should saved answers be ridden again as they load?** They're believed. One that was edited by
    hand, or whose word has since left the list, still counts, and its rider offers no hint. Checking
    would cost a few rides for each answer at every load.
-4. **Should the page say when saved answers can't be read?** It starts afresh without a word, even
-   if just one of them is damaged, and the next save moves the old text to the key
-   "alphabet-coaster.unread". It could warn the player, or keep the answers that it can read.
-5. **Should more of a player's work be kept?** A new answer replaces that rider's old one, an answer
+4. **Should more of a player's work be kept?** A new answer replaces that rider's old one, an answer
    to a dare isn't kept, **Rebuild** replaces the phrase in the field, and closing the tab loses it.
    A list of past rides would cover them all.
 
@@ -73,6 +70,9 @@ The brief leaves these open, so they were decided here.
   start over.
 - A dare's link puts the friend first, until the player chooses another rider. That takes the dare
   out of the address. After a dare, **Next rider** goes on from the rider who was chosen before it.
+- If any part of the saved answers can't be read, the page starts with none, and says so at each
+  load, in a notice that stays until it's dismissed. A rider who was chosen stays. The next answer
+  that's saved moves the old text to the key "alphabet-coaster.unread".
 
 ## What's proved
 
@@ -136,7 +136,8 @@ phrase, in any call that returns. The claims are in site/src/rules.
   ones are pinned. A change to the passers-by's words, the seed or the rules of the ride fails those
   tests if it alters what one of them asks for. Keep the requests, or save under a new name.
 - That the page adds an answer to those it has, for the rider whose turn it is, that it's read back
-  and can be rebuilt, and that a ride for a friend's dare isn't saved.
+  and can be rebuilt, and that a ride for a friend's dare isn't saved. That damaged answers get
+  their notice, and are set aside.
 - That a reload keeps the phrase, however it was made, and the rider, however they were chosen.
 - The regulars' wishes, the top speed, which letter stopped a car, and the advice.
 - That the track never wiggles between two letters, and that the car stays within its ends.

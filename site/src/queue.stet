@@ -8,7 +8,7 @@ import ./rules/progress { Answer, Progress }
 import ./rules/ride { Ride }
 import ./rules/riders { Rider }
 
-live progress = storage.slot("alphabet-coaster", Progress())
+live progress = storage.slot("alphabet-coaster", Progress(), from_text: Progress.from_saved)
 
 // Each tab keeps the rider who was last chosen in it through a reload.
 live choice =
@@ -23,6 +23,17 @@ var friend: Rider? = dares.rider_for(router.query("dare") else "")
 pub live rider = @friend else riders.rider_at(@number)
 pub live saved_answer: Text? = if @friend is none { answer_for(@number) } else { none }
 pub live pleased_count = @progress.value.pleased_count()
+
+// This stays until it's dismissed, since the tab may have loaded out of sight.
+task warn_of_lost_answers {
+  if @progress.is_unreadable {
+    toasts.show(
+      "Your saved answers couldn't be read, so the queue starts again.",
+      kind: :warning,
+      duration: 0s,
+    )
+  }
+}
 
 task warn_of_damaged_dare {
   if router.query("dare") is not none and @friend is none {

@@ -52,6 +52,15 @@ pub fn Progress.new() -> Progress {
   Progress {}
 }
 
+// Saved text always has this field. Without it, a Progress would be read as having no answers.
+data Required is Json { answers: Map<Int, Text> }
+
+// Returns none if the text is damaged.
+pub fn Progress.from_saved(text: Str) -> Progress? {
+  _ = try json.try_decode<Required>(text)
+  json.try_decode<Progress>(text)
+}
+
 pub fn Progress.pleased_count(self) -> Size { @answers.size }
 
 pub fn Progress.answer_for(self, number: Size) -> Text? { @answers.get(number) }

@@ -24,9 +24,15 @@ test "every saved answer can be rebuilt, and pleases its rider again" (tries: Li
     if Answer.of(number, ride_of(text)) is some(answer) { kept.keep(answer) }
   }
 
-  loaded = json.try_decode<Progress>(json.encode(kept)) else panic("progress can't be read back")
+  loaded = Progress.from_saved(json.encode(kept)) else panic("progress can't be read back")
   expect loaded == kept
   for number, text in loaded.answers {
     expect riders.rider_at(number).request.is_met_by(ride_of(text))
   }
+}
+
+test "saved text that has lost its answers is damaged, and an empty list of them isn't" {
+  expect Progress.from_saved(each(`{}`, `{"answers":null}`, `{"answerz":[[0,"zebra"]]}`)) is none
+  expect Progress.from_saved(`{"answers":[]}`)?.pleased_count() == 0
+  expect Progress.from_saved(`{"answers":[[0,"zebra"]],"later":1}`)?.pleased_count() == 1
 }
