@@ -166,3 +166,12 @@ test "the notice is given whoever's turn it is, and waits to be read" {
   wait(12s)
   expect name(tab) == whose and tab.is_visible(unread_notice)
 }
+
+test "an enormous saved answer is believed, but cut short as a link's phrase is" {
+  tab = open_park()
+  tab.store(:local, "alphabet-coaster", "\{\"answers\":[[0,\"{"zebra ".repeat(200_000)}\"]]}")
+  tab.click("Rider 1, pleased")
+  tab.click(css(".offers button"))
+  tab.reload()
+  expect tally(tab) == "1 happy rider" and tab.value("Your phrase") == "{"zebra ".repeat(13)}ze"
+}
