@@ -1,4 +1,5 @@
 // What a tab knows of the queue when it loads.
+import json
 import test_tabs { BrowserTab, css, wait }
 import ./visitor { open_park, ride_to_the_end }
 
@@ -174,4 +175,18 @@ test "an enormous saved answer is believed, but cut short as a link's phrase is"
   tab.click(css(".offers button"))
   tab.reload()
   expect tally(tab) == "1 happy rider" and tab.value("Your phrase") == "{"zebra ".repeat(13)}ze"
+}
+
+test "no saved answer that can be read breaks the page" (number: Int, text: Text) {
+  set_time_limit(120s)
+  answer = json.quote("é{text}".repeat(each(0, 1, 100)))
+  others = if number == 0 { "" } else { ",[{number},{answer}]" }
+  tab = open_park()
+  tab.store(:local, "alphabet-coaster", "\{\"answers\":[[0,{answer}]{others}]}")
+  tab.reload()
+  tab.click("Rider 1, pleased")
+  tab.click(css(".offers button"))
+  expect tab.value("Your phrase").size <= 80 and not tab.is_visible(unread_notice)
+  ride_to_the_end(tab, "zebra")
+  expect tab.is_visible("Next rider")
 }
