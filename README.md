@@ -11,23 +11,6 @@ one has only been tried in Chromium.
     stet test           # runs the tests, for which the page needs Chromium
     stet release        # writes the site to site/dist
 
-## Questions for the owner
-
-The brief doesn't settle these. Each says what the page does today, and then the alternative.
-
-1. **Is a doubled letter a hilltop?** It isn't, so "tossed" crawls over its SS and is told "no
-   hilltop". Counting it would please more riders, but could change what passers-by ask for under
-   answers that are already saved.
-2. **Must every stalled car roll back?** One that ties with a very gentle crest, as in "piano" or
-   "vulture", stops just short of the top, and friction holds it there. Sending it back would need a
-   push, or friction that lets go.
-3. **Should saved answers be ridden again as they load?** They're believed. One that was edited by
-   hand, or whose word has since left the list, still counts, and its rider offers no hint. Checking
-   would cost a few rides for each answer at every load.
-4. **Should more of a player's work be kept?** A new answer replaces that rider's old one, an answer
-   to a dare isn't kept, **Rebuild** replaces the phrase in the field, and closing the tab loses it.
-   A list of past rides would cover them all.
-
 ## How to play
 
 - Type a phrase and press **Ride**. Start high, and make the second letter lower than the first.
@@ -51,10 +34,11 @@ The brief leaves these open, so they were decided here.
   letter that's below its reach, so a tie is a stall.
 - Home is a platform just past the last letter, at its height. Brakes stop the car there. They also
   settle a car that has rolled back once, and they only ever take energy away.
+- Friction may hold a stalled car by a gentle crest, as in "piano". It's never pushed.
 - A drop lasts while each letter is lower than the one before, so a doubled letter ends it. It's big
   if it falls 10 levels or more. A rider who asks for three wants exactly three.
 - A hilltop is a letter that's higher than those on both sides, and a crawl over one is under
-  25 km/h.
+  25 km/h. A doubled letter isn't a hilltop.
 - A level is 2 m. A finish is gentle under 40 km/h, and flying at 90 or more. Riders judge the same
   rounded speeds that the page shows. The ride is played at twice its real speed.
 - A word is shown as fitting only if the car would clear every letter from the start of the phrase
@@ -70,6 +54,9 @@ The brief leaves these open, so they were decided here.
   start over.
 - A dare's link puts the friend first, until the player chooses another rider. That takes the dare
   out of the address. After a dare, **Next rider** goes on from the rider who was chosen before it.
+- Each rider has one saved answer, the latest, and a dare's isn't kept.
+- Saved answers that can be read are believed, so long as none can break the page. **Rebuild** cuts
+  one short at 80 bytes, which only an answer that was edited by hand can reach.
 - If any part of the saved answers can't be read, the page starts with none, and says so at each
   load, in a notice that stays until it's dismissed. A rider who was chosen stays. The next answer
   that's saved moves the old text to the key "alphabet-coaster.unread".
@@ -137,7 +124,7 @@ phrase, in any call that returns. The claims are in site/src/rules.
   tests if it alters what one of them asks for. Keep the requests, or save under a new name.
 - That the page adds an answer to those it has, for the rider whose turn it is, that it's read back
   and can be rebuilt, and that a ride for a friend's dare isn't saved. That damaged answers get
-  their notice, and are set aside.
+  their notice, and are set aside, and that no answer that can be read breaks the page.
 - That a reload keeps the phrase, however it was made, and the rider, however they were chosen.
 - The regulars' wishes, the top speed, which letter stopped a car, and the advice.
 - That the track never wiggles between two letters, and that the car stays within its ends.

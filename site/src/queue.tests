@@ -177,16 +177,26 @@ test "an enormous saved answer is believed, but cut short as a link's phrase is"
   expect tally(tab) == "1 happy rider" and tab.value("Your phrase") == "{"zebra ".repeat(13)}ze"
 }
 
-test "no saved answer that can be read breaks the page" (number: Int, text: Text) {
-  set_time_limit(120s)
-  answer = json.quote("é{text}".repeat(each(0, 1, 100)))
-  others = if number == 0 { "" } else { ",[{number},{answer}]" }
+test "no saved answer that can be read breaks the page" {
+  set_time_limit(4m)
   tab = open_park()
-  tab.store(:local, "alphabet-coaster", "\{\"answers\":[[0,{answer}]{others}]}")
-  tab.reload()
-  tab.click("Rider 1, pleased")
-  tab.click(css(".offers button"))
-  expect tab.value("Your phrase").size <= 80 and not tab.is_visible(unread_notice)
-  ride_to_the_end(tab, "zebra")
-  expect tab.is_visible("Next rider")
+  for text in [
+    "",
+    "a",
+    "maze",
+    "<b>\n\u{0}\u{202e}",
+    "aé".repeat(100),
+    "🎢".repeat(100),
+    "z".repeat(500),
+  ] {
+    answers =
+      [Int.min_value(), -1, 0, Size.largest(), Int.max_value()].map(number => (number, text))
+    tab.store(:local, "alphabet-coaster", "\{\"answers\":{json.encode(answers)}}")
+    tab.reload()
+    tab.click("Rider 1, pleased")
+    tab.click(css(".offers button"))
+    expect tab.value("Your phrase").size <= 80 and not tab.is_visible(unread_notice)
+    ride_to_the_end(tab, "zebra")
+    expect tab.is_visible("Next rider")
+  }
 }

@@ -58,7 +58,9 @@ view Offers() {
       <button class="small next" on.click={call_next()}>
         "Next rider"<Icon name={icons.arrow_right}/>
       </button>
-    } else if queue.saved_answer is some(answer) {
+    } else if queue.saved_answer is some(saved) {
+      // One that was edited by hand could be too long to draw.
+      answer = saved.first_bytes(park.longest_text)
       <button class="small" on.click={park.set_text(answer)}>"Rebuild “{answer}”"</button>
     } else {
       <button
