@@ -1,4 +1,4 @@
-import test_tabs { becomes_true, css, role }
+import test_tabs { BrowserTab, TestColor, becomes_true, css, role, wait }
 import ./visitor { open_park, ride_to_the_end }
 
 with test_tabs
@@ -26,4 +26,63 @@ test "the picture is enlarged, and saved under the name of its phrase" {
   expect saved.body.be32(16) == 1800 and saved.body.be32(20) == 1080
   tab.click("Close")
   expect not tab.is_visible(role(:dialog, "Your picture"))
+}
+
+const pink = TestColor { r: 255, g: 122, b: 138, a: 255 }
+const mint = TestColor { r: 79, g: 227, b: 193, a: 255 }
+const red = TestColor { r: 240, g: 67, b: 90, a: 255 }
+const gold = TestColor { r: 255, g: 209, b: 102, a: 255 }
+const timber = TestColor { r: 185, g: 138, b: 106, a: 255 }
+const cream = TestColor { r: 255, g: 243, b: 220, a: 255 }
+const white = TestColor { r: 255, g: 255, b: 255, a: 255 }
+
+// The enlarged picture, which is read in the 1200 by 720 units that it's drawn in.
+data Enlarged { tab: BrowserTab, scale: F64 }
+
+fn picture_of(phrase: Str) -> Enlarged {
+  tab = open_park()
+  ride_to_the_end(tab, phrase)
+  tab.click("Enlarge the picture")
+  wait(1s)
+  Enlarged { tab, scale: tab.bounding_box(css("dialog canvas")).width / 1200.0 }
+}
+
+fn Enlarged.color_at(self, x: F64, y: F64) -> TestColor {
+  @tab.color_at(css("dialog canvas"), x * @scale, y * @scale)
+}
+
+// The colors at even steps along a row.
+fn Enlarged.row(self, from: F64, to: F64, y: F64, step: F64 = 1.0) -> List<TestColor> {
+  List.filled_by(
+    ((to - from) / step).to_int_clamped(0, 1200),
+    i => @color_at(from + F64(i) * step, y),
+  )
+}
+
+test "the last letter, the home station, its sign and the close-up can all be seen" {
+  set_time_limit(120s)
+
+  // Both end on the ground, 474 down. The picture's 1152 units hold their letters and 7.4 more.
+  (text, across, zoom, color) = each(
+    ("zebra", 1152.0 / 12.4, 1.15, pink),
+    ("young pirates sail far from home a", 1152.0 / 35.4, 0.71, mint),
+  )
+  shown = picture_of(text)
+  last_letter = 1176.0 - 2.7 * across
+  (left, right) = (last_letter + 0.4 * across, last_letter + 2.0 * across)
+  expect shown.color_at(last_letter, 474.0 + 10.0 * zoom) == color
+  expect shown.color_at(left - 3.0 * zoom, 474.0 - 44.0 * zoom) == red
+  expect shown.color_at(right + 3.0 * zoom, 474.0 - 44.0 * zoom) == red
+  for x in [left + 5.0, right] { expect shown.color_at(x, 474.0 + 7.5 * zoom) == timber }
+
+  // Each half of the sign has gold lettering, just below its middle.
+  middle = (left + right) / 2.0
+  for from in [middle - 16.0 * zoom, middle] {
+    expect [22.0, 23.0].any(
+      down => shown.row(from, from + 16.0 * zoom, 474.0 + down * zoom, step: 0.5).has(gold)
+    )
+  }
+
+  close_up = shown.row(960.0, 1190.0, 615.0, step: 4.0)
+  expect close_up.has(white) and close_up.has(red)
 }
