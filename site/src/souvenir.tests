@@ -86,3 +86,14 @@ test "the last letter, the home station, its sign and the close-up can all be se
   close_up = shown.row(960.0, 1190.0, 615.0, step: 4.0)
   expect close_up.has(white) and close_up.has(red)
 }
+
+// The whole ride is drawn in a view that ends 524 down, so whatever is below that covers none of
+// it.
+test "the close-up is wholly on the card below the ride, whatever the phrase" {
+  set_time_limit(120s)
+  shown =
+    picture_of(each("we", "zebra", "maze", "a jazz", "young dragons breathe fire again a a a a"))
+  expect shown.row(0.0, 1200.0, 526.0, step: 6.0).all(color => color == cream)
+  expect shown.row(960.0, 1190.0, 615.0, step: 4.0).has(white)
+  expect shown.row(960.0, 1200.0, 718.0, step: 6.0).all(color => color == cream)
+}
