@@ -45,6 +45,8 @@ The brief leaves these open, so they were decided here.
   to the end of that word. It's never blamed for a stall that comes after it. After a stall no new
   word is offered, the ways to finish one are marked "stalls earlier", and the narrowed word list is
   empty and says why.
+- Every picture bears its phrase and a line about its ride. Its close-up is on the card below the
+  ride, so it never covers the track, a letter, a station or its sign.
 
 ## The rules of the queue
 

@@ -13,7 +13,9 @@ pub const height = 720.0
 
 const border = 24.0
 const view_frame = Frame { width: width - 2.0 * border, height: 500.0 }
-const snapshot_size = 176.0
+
+// With its frame, its shadow and its slant, the snapshot just fits on the card below the view.
+const snapshot_size = 148.0
 
 pub fn draw(pen: Pen, trip: Playback, rider: Rider) {
   shown = Layout(trip.ride.phrase.text())
@@ -56,10 +58,10 @@ fn draw_caption(pen: Pen, trip: Playback, rider: Rider) {
   }
 }
 
-// A close-up of the car, stuck on at a slant.
+// A close-up of the car, stuck on at a slant. It keeps off the view, where it could hide the ride.
 fn draw_snapshot(pen: Pen, moment: Scene, shown: Layout) {
   pen.save()
-  pen.translate(width - snapshot_size - 40.0, height - snapshot_size - 42.0)
+  pen.translate(width - snapshot_size - 40.0, border + view_frame.height + 17.0)
   pen.rotate(0.07)
   slab(pen, -6.0, -5.0, snapshot_size + 18.0, snapshot_size + 18.0, 12.0, "rgb(23 18 58 / 0.3)")
   slab(pen, -9.0, -9.0, snapshot_size + 18.0, snapshot_size + 18.0, 12.0, "white")
@@ -68,7 +70,7 @@ fn draw_snapshot(pen: Pen, moment: Scene, shown: Layout) {
 
   eye = camera.close_up(view_frame, shown, moment.car.place)
   pen.translate(snapshot_size / 2.0, snapshot_size / 2.0)
-  pen.scale(1.7, 1.7)
+  pen.scale(1.43, 1.43)
   pen.translate(-eye.x(moment.car.place), 8.0 - eye.y(shown.height_at(moment.car.place)))
   moment.draw(pen, eye, shown, 0.0)
   pen.restore()
