@@ -130,13 +130,17 @@ phrase, in any call that returns. The claims are in site/src/rules.
 - That a reload keeps the phrase, however it was made, and the rider, however they were chosen.
 - The regulars' wishes, the top speed, which letter stopped a car, and the advice.
 - That the track never wiggles between two letters, and that the car stays within its ends.
+- That Mute silences the page. A test hears each tone that's started through a stand-in for the
+  speaker, and the compiler checks that no sound goes around it (app.stet, package.stet). No test
+  hears the real one.
 - The page: its figures, its messages, links and the picture. The drawings are read back at a few
   pixels. The order of the notes is tested, but nobody has listened to them.
 
 ## The code
 
 site/src/rules has the rules, with no page in them, and site/src/drawing paints the canvas.
-park.stet, queue.stet and address.stet hold the state, and the other files in site/src are views.
+park.stet, queue.stet and address.stet hold the state, speaker.stet has the browser's audio, and the
+other files in site/src are views.
 
 The page uses Stet's look, icons, dialog, toasts, combobox and data_table. It leaves zoomable,
 because the camera frames and follows the ride by itself. It leaves tabs for the queue of riders,

@@ -6,10 +6,16 @@ import ./queue
 import ./report { Report }
 import ./rider_card { RiderCard }
 import ./sound { SoundButton }
+import ./speaker { BrowserSpeaker, Speaker }
 import ./stage { Stage }
+
+with Speaker = BrowserSpeaker {}
 
 // Nothing is saved but a judged ride, the phrase in the field and the choices of rider and sound.
 claim never uses Storage.set except [queue.judge, park.set_text, queue.call, sound.SoundButton]
+
+// No sound gets around `sound.play`, which is where Mute is obeyed.
+claim never uses Speaker.start except [sound.play]
 
 view Page() {
   <main>
