@@ -66,7 +66,7 @@ The brief leaves these open, so they were decided here.
 ## What's proved
 
 The track and the car are worked out in whole numbers, at 32 points a letter. These hold for every
-phrase, in any call that returns. The claims are in site/src/rules.
+phrase, in any call that returns. Most of the claims are in site/src/rules.
 
 - **A ride has one height for each letter that was typed, in order,** from A at 0 to Z at 25, and
   all its words are in the list (letters.stet, phrase.stet, words.stet). A phrase of 2 to 32 letters
@@ -98,6 +98,9 @@ phrase, in any call that returns. The claims are in site/src/rules.
   the right depth, none is listed twice, and none is missed. The rider, the note under the phrase
   and the tags on the track all get the number that fall 10 levels or more, and each of those has
   one tag, with its depth (drops.stet, layout.stet). Showing the note and placing the tags is only
+  tested.
+- **Every picture is told to write its phrase and the line about its ride,** whether or not the car
+  got home (drawing/postcard.stet). What that line says, and that their ink is on the card, are only
   tested.
 - **A rider is pleased by just those rides that get home and grant all their wishes.** What each
   wish means is written out apart from the code, from the letters' heights alone (request.stet).
@@ -134,7 +137,7 @@ phrase, in any call that returns. The claims are in site/src/rules.
   speaker, and the compiler checks that no sound goes around it (app.stet, package.stet). No test
   hears the real one.
 - The page: its figures, its messages, links and the picture. The drawings are read back at a few
-  pixels. The order of the notes is tested, but nobody has listened to them.
+  pixels, which include a clear strip between the close-up and the ride, for five phrases. The order of the notes is tested, but nobody has listened to them.
 
 ## The code
 

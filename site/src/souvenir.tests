@@ -34,6 +34,8 @@ const red = TestColor { r: 240, g: 67, b: 90, a: 255 }
 const gold = TestColor { r: 255, g: 209, b: 102, a: 255 }
 const timber = TestColor { r: 185, g: 138, b: 106, a: 255 }
 const cream = TestColor { r: 255, g: 243, b: 220, a: 255 }
+const night = TestColor { r: 23, g: 18, b: 58, a: 255 }
+const violet = TestColor { r: 84, g: 72, b: 143, a: 255 }
 const white = TestColor { r: 255, g: 255, b: 255, a: 255 }
 
 // The enlarged picture, which is read in the 1200 by 720 units that it's drawn in.
@@ -96,4 +98,23 @@ test "the close-up is wholly on the card below the ride, whatever the phrase" {
   expect shown.row(0.0, 1200.0, 526.0, step: 6.0).all(color => color == cream)
   expect shown.row(960.0, 1190.0, 615.0, step: 4.0).has(white)
   expect shown.row(960.0, 1200.0, 718.0, step: 6.0).all(color => color == cream)
+}
+
+// A test can't read a canvas's words, so this looks for their ink. Which words are written is
+// claimed in drawing/postcard.stet, and the picture's name is made by the same function as its
+// line.
+test "the picture bears its phrase and the line about its ride, whether or not it got home" {
+  set_time_limit(120s)
+  (phrase, line) = each(
+    ("zebra", "Pip rode home · 2 big drops · top speed 110 km/h"),
+    ("maze", "Pip is still out there, somewhere before the Z."),
+  )
+  shown = picture_of(phrase)
+  expect shown.tab.name_of(css("dialog canvas")) == line
+
+  // Each has ink near its start and near its end, and none well beyond that.
+  for (y, ink, late, beyond) in [(612.0, night, 120.0, 300.0), (670.0, violet, 440.0, 760.0)] {
+    for from in [36.0, late] { expect shown.row(from, from + 50.0, y).has(ink) }
+    expect shown.row(beyond, beyond + 50.0, y).all(color => color == cream)
+  }
 }

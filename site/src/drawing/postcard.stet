@@ -18,6 +18,10 @@ const view_frame = Frame { width: width - 2.0 * border, height: 500.0 }
 const snapshot_size = 148.0
 
 pub fn draw(pen: Pen, trip: Playback, rider: Rider) {
+  // Every picture bears its phrase and the line about its ride, however that ended.
+  claim write_line(text: trip.ride.phrase.text().upper_ascii()) called
+  claim write_line(text: wording.souvenir(trip.ride, rider)) called
+
   shown = Layout(trip.ride.phrase.text())
   moment = Scene {
     ..Scene.during(trip, trip.duration(), rider.face),
@@ -42,20 +46,20 @@ fn clip_to(pen: Pen, across: F64, down: F64) {
 }
 
 fn draw_caption(pen: Pen, trip: Playback, rider: Rider) {
+  write_line(pen, "THE ALPHABET COASTER", 568.0, 18.0, "#c22b45")
+  write_line(pen, trip.ride.phrase.text().upper_ascii(), 630.0, 56.0, night)
+  write_line(pen, wording.souvenir(trip.ride, rider), 676.0, 22.0, "#54488f")
+}
+
+// A line that's too long is set smaller.
+fn write_line(pen: Pen, text: Str, y: F64, size: F64, color: Str) {
   (left, room) = (border + 12.0, view_frame.width - snapshot_size - 80.0)
   pen.text_align = :left
   pen.text_baseline = :alphabetic
-  for (text, y, size, color) in [
-    ("THE ALPHABET COASTER", 568.0, 18.0, "#c22b45"),
-    (trip.ride.phrase.text().upper_ascii(), 630.0, 56.0, Text(night)),
-    (wording.souvenir(trip.ride, rider), 676.0, 22.0, "#54488f"),
-  ] {
-    // A line that's too long is set smaller.
-    paint.set_font(pen, size)
-    paint.set_font(pen, size * min(1.0, room / pen.measure_text(text).width))
-    pen.fill_style = color
-    pen.fill_text(text, left, y)
-  }
+  paint.set_font(pen, size)
+  paint.set_font(pen, size * min(1.0, room / pen.measure_text(text).width))
+  pen.fill_style = color
+  pen.fill_text(text, left, y)
 }
 
 // A close-up of the car, stuck on at a slant. It keeps off the view, where it could hide the ride.
