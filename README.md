@@ -26,7 +26,7 @@ one has only been tried in Chromium.
 
 ## The rules of the ride
 
-The brief leaves these open, so they were decided here.
+The brief leaves these open, so they were decided here or by a later ticket.
 
 - A phrase has 2 to 32 letters. Case, spaces and common punctuation make no difference. An
   apostrophe or a single quotation mark counts as part of its word, and no listed word has one.
@@ -129,7 +129,7 @@ phrase, in any call that returns. Most of the claims are in site/src/rules.
   tests if it alters what one of them asks for. Keep the requests, or save under a new name.
 - That the page adds an answer to those it has, for the rider whose turn it is, that it's read back
   and can be rebuilt, and that a ride for a friend's dare isn't saved. That damaged answers get
-  their notice, and are set aside, and that no answer that can be read breaks the page.
+  their notice, and are set aside, and that odd or enormous answers don't break the page.
 - That a reload keeps the phrase, however it was made, and the rider, however they were chosen.
 - The regulars' wishes, the top speed, which letter stopped a car, and the advice.
 - That the track never wiggles between two letters, and that the car stays within its ends.
@@ -137,7 +137,8 @@ phrase, in any call that returns. Most of the claims are in site/src/rules.
   speaker, and the compiler checks that no sound goes around it (app.stet, package.stet). No test
   hears the real one.
 - The page: its figures, its messages, links and the picture. The drawings are read back at a few
-  pixels, which include a clear strip between the close-up and the ride, for five phrases. The order of the notes is tested, but nobody has listened to them.
+  pixels, which include a clear strip between the close-up and the ride, for five phrases. The order
+  of the notes is tested, but nobody has listened to them.
 
 ## The code
 

@@ -185,6 +185,7 @@ test "no saved answer that can be read breaks the page" {
     "a",
     "maze",
     "<b>\n\u{0}\u{202e}",
+    "é".repeat(100),
     "aé".repeat(100),
     "🎢".repeat(100),
     "z".repeat(500),
