@@ -21,6 +21,8 @@ one has only been tried in Chromium.
 - Give each rider what they ask for, such as three big drops and a gentle finish. There are twelve
   regulars, and then passers-by without end. **Hint** spells out an answer a word at a time. Your
   answers are kept in the browser, and each tab keeps the rider whom you chose through a reload.
+- If a ride stalls or misses a wish, **Ask the mechanic** lists the nearest repairs of your own
+  phrase. Choose one to see its track, and ride it if you like it, or press **Put mine back**.
 - Every ride ends with a picture to save and a link to copy. If it got home, **Dare a friend** makes
   a link that asks them to match it.
 
@@ -62,6 +64,32 @@ The brief leaves these open, so they were decided here or by a later ticket.
 - If any part of the saved answers can't be read, the page starts with none, and says so at each
   load, in a notice that stays until it's dismissed. A rider who was chosen stays. The next answer
   that's saved moves the old text to the key "alphabet-coaster.unread".
+
+## The mechanic's rules
+
+These must always hold:
+
+- Every repair on offer gets home when it's ridden, and grants just as many wishes as its row says,
+  for the rider whose turn it is.
+- After any stall a repair is offered, and no phrase that gets home is fewer changes away.
+- Only a ride pleases a rider or saves an answer. Asking and choosing never do.
+
+And these say what's offered:
+
+- A change swaps a word for another listed word, adds a listed word anywhere, or removes a word. A
+  repair is a changed phrase of 2 to 32 letters that gets home.
+- The nearest repair has the fewest changes, then the fewest letter edits, and then comes first in
+  alphabetical order, word by word. A swap's edits are the fewest letters put in, taken out or
+  replaced, and an added or removed word counts its length.
+- **To get home** is only shown after a stall. It has the three nearest repairs of one change, or as
+  many as there are. If there are none, it has the nearest repair, however many changes that takes.
+- **To grant more wishes** has the three nearest of the one-change repairs that grant the most
+  wishes, if that's more than the ride did. A stalled ride granted none.
+- Choosing a row puts its phrase in the field as if it were typed, so the ride's result goes. Only
+  that row is marked, even if the other list has the same phrase. **Put mine back** restores the
+  ridden text exactly, but not its result.
+- The lists stay until the player closes them, rides, changes the phrase in another way, changes
+  rider or reloads. The face of the rider whose turn it is changes nothing, so it leaves them open.
 
 ## What's proved
 
