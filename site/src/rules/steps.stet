@@ -1,0 +1,71 @@
+// The steps that turn one phrase into another, a word at a time, and how far they take it.
+
+pub type Step = keep(word: Text) | swap(from: Text, to: Text) | add(word: Text) | remove(word: Text)
+
+pub fn Step.old_word(self) -> Text? {
+  match self {
+    :keep(word) | :swap(word, _) | :remove(word) => word
+    :add(_) => none
+  }
+}
+
+pub fn Step.new_word(self) -> Text? {
+  match self {
+    :keep(word) | :swap(_, word) | :add(word) => word
+    :remove(_) => none
+  }
+}
+
+pub fn Step.is_change(self) -> Bool { self is not :keep(_) }
+
+pub fn Step.letter_edits(self) -> Int {
+  match self {
+    :keep(_) => 0
+    :swap(from, to) => edits_between(from, to)
+    :add(word) | :remove(word) => word.size
+  }
+}
+
+// The fewest letters put in, taken out or replaced to turn one word into another.
+fn edits_between(from: Str, to: Str) -> Int {
+  // Each cell has the edits from the letters that have been read to that many of the new word's.
+  var row = List.filled_by(to.size + 1, size => Int(size))
+  for letter in from.bytes {
+    var diagonal = row[0]
+    row[0] += 1
+    for at, wanted in to.bytes {
+      replaced = diagonal + if letter == wanted { 0 } else { 1 }
+      diagonal = row[at + 1]
+      row[at + 1] = min(replaced, min(row[at], diagonal) + 1)
+    }
+  }
+
+  row[to.size]
+}
+
+// A phrase, or the start of one, with the steps that made it from the player's.
+pub type Draft {
+  pub readonly steps: List<Step> = [],
+  pub readonly words: List<Text> = [],
+  pub readonly changes: Int = 0,
+  pub readonly edits: Int = 0,
+}
+  claim @words == @steps.filter_map(step => step.new_word())
+  claim @changes == @steps.count(step => step.is_change())
+
+pub fn Draft.of(steps: [Step]) -> Draft {
+  claim result.steps == steps
+
+  Draft {
+    steps,
+    words: steps.filter_map(step => step.new_word()),
+    changes: steps.count(step => step.is_change()),
+    edits: steps.sum(step => step.letter_edits()),
+  }
+}
+
+pub fn Draft.text(self) -> Text { @words.join(" ") }
+
+pub fn Draft.is_nearer_than(self, other: Draft) -> Bool {
+  (@changes, @edits, @words[..]) < (other.changes, other.edits, other.words[..])
+}
