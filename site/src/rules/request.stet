@@ -9,6 +9,11 @@ pub const gentle_speed = 40
 pub const flying_speed = 90
 pub const crawling_speed = 25
 
+// A car is shown a lower speed than those while it has fewer quarter levels than these to spare.
+const gentle_quarters = 13
+const flying_quarters = 64
+const crawling_quarters = 5
+
 // Most rides start at W or above, so only a lower lift is worth asking for.
 const high_lift = 22
 
@@ -69,6 +74,49 @@ pub fn Wish.is_met_by(self, tried: Ride) -> Bool {
     :long_ride(size) => tried.phrase.levels.size >= size
     :short_ride(size) => tried.phrase.levels.size <= size
   }
+}
+
+// Judges a phrase that would get home without riding it, which the mechanic has no time for.
+pub fn Wish.would_be_met_on(self, levels: [Level]) -> Bool {
+  require not levels.is_empty()
+  claim result == @is_granted_on(levels)
+
+  last = levels.size - 1
+  match self {
+    :big_drops(count) => drops.count_big_drops(levels) == count
+    :plunge(depth) => drops.deepest_drop(levels) >= depth
+    :gentle_finish => would_spare_under(gentle_quarters, levels, last)
+    :flying_finish => not would_spare_under(flying_quarters, levels, last)
+    :close_call => would_crawl(levels)
+    :touch_ground => levels.has(0)
+    :stay_above(floor) => levels.all(level => level >= floor)
+    :low_lift(ceiling) => levels[0] <= ceiling
+    :level_stretch => has_doubled_letter(levels)
+    :long_ride(size) => levels.size >= size
+    :short_ride(size) => levels.size <= size
+  }
+}
+
+fn would_spare_under(quarters: Int, levels: [Level], index: Size) -> Bool {
+  quarters_to_spare = run.letters_a_level * (levels[0] - levels[index]) - index
+  quarters_to_spare < quarters
+}
+
+fn would_crawl(levels: [Level]) -> Bool {
+  for i in 1..levels.size - 1 {
+    is_crest = levels[i] > levels[i - 1] and levels[i] > levels[i + 1]
+    if is_crest and would_spare_under(crawling_quarters, levels, i) { return true }
+  }
+
+  false
+}
+
+fn has_doubled_letter(levels: [Level]) -> Bool {
+  for i in 1..levels.size {
+    if levels[i] == levels[i - 1] { return true }
+  }
+
+  false
 }
 
 // A part of a ride that a rider may care about.

@@ -40,3 +40,9 @@ test "each wish is met by one phrase and not by another" {
   expect wish.is_met_by(ride_of(good))
   expect not wish.is_met_by(ride_of(bad))
 }
+
+test "a wish is judged the same from the letters alone" {
+  (wish, good, bad) = borderlines[each(0..borderlines.size)]
+  expect wish.would_be_met_on(letters.levels_of(good))
+  expect not wish.would_be_met_on(letters.levels_of(bad))
+}
