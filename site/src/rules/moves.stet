@@ -1,0 +1,33 @@
+// Everything that the mechanic could do at one place in a phrase.
+import ./headway { Stretch }
+import ./letters { heights_in }
+import ./steps { Step }
+
+// A word that a repair may use.
+pub type Part { pub readonly word: Text, stretch: Stretch }
+  claim @stretch.levels == heights_in(@word)
+
+pub fn Part.new(word: Str) -> Part {
+  claim result.word == word
+
+  Part { word, stretch: Stretch(letters.levels_of(word)) }
+}
+
+// A step, with the track that it lays and its cost, which are worked out once.
+pub type Move { pub readonly step: Step, pub readonly stretch: Stretch, pub readonly edits: Int }
+  claim @stretch.levels == heights_in(@step.new_word() else "")
+
+pub fn additions(parts: [Part]) -> List<Move> {
+  parts.map(part => Move { step: :add(part.word), stretch: part.stretch, edits: part.word.size })
+}
+
+// The ways to keep a word, swap it or remove it.
+pub fn moves_for(word: Str, parts: [Part]) -> List<Move> {
+  var moves = parts.map(part => {
+    step: Step = if part.word == word { :keep(word) } else { :swap(word, part.word) }
+    Move { step, stretch: part.stretch, edits: step.letter_edits() }
+  })
+
+  moves.push(Move { step: :remove(word), stretch: Stretch([]), edits: word.size })
+  moves
+}
