@@ -18,6 +18,8 @@ pub fn Step.new_word(self) -> Text? {
 
 pub fn Step.is_change(self) -> Bool { self is not :keep(_) }
 
+pub fn Step.changes(self) -> Int { if @is_change() { 1 } else { 0 } }
+
 pub fn Step.letter_edits(self) -> Int {
   match self {
     :keep(_) => 0
@@ -62,6 +64,17 @@ pub fn Draft.of(steps: [Step]) -> Draft {
     changes: steps.count(step => step.is_change()),
     edits: steps.sum(step => step.letter_edits()),
   }
+}
+
+pub fn Draft.then(take self, step: Step) -> Draft {
+  claim result.steps == @steps + [step]
+
+  var longer = self
+  longer.steps.push(step)
+  if step.new_word() is some(word) { longer.words.push(word) }
+  longer.changes += step.changes()
+  longer.edits += step.letter_edits()
+  longer
 }
 
 pub fn Draft.text(self) -> Text { @words.join(" ") }
