@@ -1,0 +1,130 @@
+import ./riders { Rider }
+import ./slow_mechanic { Pick, vocabulary }
+
+// Each row has a phrase and the number of wishes that it grants.
+type Rows = List<(Text, Int)>
+
+fn ride_of(text: Str) -> Ride { Ride.of(text) else panic("that phrase can't be built") }
+
+fn rows_of(repairs: Repairs) -> (Rows, Rows) {
+  (
+    repairs.to_get_home.map(repair => (repair.text, Int(repair.granted))),
+    repairs.to_grant_more.map(repair => (repair.text, Int(repair.granted))),
+  )
+}
+
+fn regular(name: Str) -> Rider {
+  List.filled_by(riders.regular_count, riders.rider_at).first_where(rider => rider.name == name)
+    else panic("there's no such regular")
+}
+
+fn lists_for(rider: Rider, text: Str) -> (Rows, Rows) {
+  rows_of(repairs_for(ride_of(text), rider.request.wishes))
+}
+
+fn expect_lists(rider: Rider, text: Str, to_get_home: Rows, to_grant_more: Rows) {
+  expect lists_for(rider, text) == (to_get_home, to_grant_more)
+}
+
+test "a stall gets both lists, and a phrase may be in both" {
+  expect_lists(
+    regular("Pip"),
+    "Fish, and CHIPS!",
+    [("wish and chips", 0), ("wash and chips", 0), ("we fish and chips", 0)],
+    [("via and chips", 1), ("weigh and chips", 1), ("which and chips", 1)],
+  )
+  both: Rows = [("wish and chips", 2), ("wash and chips", 2), ("we fish and chips", 2)]
+  expect_lists(regular("Nan"), "Fish, and CHIPS!", both, both)
+}
+
+test "a ride that got home only gets the repairs that grant the most wishes" {
+  expect_lists(
+    regular("Pip"),
+    "wild goose chase",
+    [],
+    [("wild goose cafe", 1), ("wild goose cage", 1), ("wild goose cake", 1)],
+  )
+  expect_lists(
+    regular("Nan"),
+    "wild goose chase",
+    [],
+    [("wild goose chases", 2), ("wild goose cases", 2), ("wild goose chase as", 2)],
+  )
+  expect_lists(regular("Bongo"), "zebra", [], [("zebra awkward", 3), ("zebra narrowest", 3)])
+  expect_lists(regular("Pip"), "young dragons breathe fire again", [], [])
+}
+
+test "if no single change gets home, there's just the nearest repair" {
+  (typed, repaired) = each(
+    ("the quick brown fox", "zag quick brown fog"),
+    ("happy birthday to you", "warp bird to bob"),
+    ("you ".repeat(10), "you{" bob".repeat(9)}"),
+  )
+  expect_lists(regular("Pip"), typed, [(repaired, 0)], [])
+}
+
+test "a repair may remove a word" {
+  expect_lists(
+    regular("Vix"),
+    "wish you were here",
+    [("zig you were here", 2), ("zip you were here", 2), ("you were here", 0)],
+    [("zig you were here", 2), ("zip you were here", 2), ("zag you were here", 2)],
+  )
+}
+
+test "the shortest and the longest phrases are repaired" {
+  expect lists_for(regular("Pip"), "a a").0 == [("ha a", 0), ("i a", 0), ("i a a", 0)]
+  expect lists_for(regular("Pip"), "a ".repeat(32)).0 == [("i{" a".repeat(31)}", 0)]
+  expect_lists(
+    regular("Ember"),
+    "young pirates sail far from home again",
+    [],
+    [
+      ("won pirates sail far from home again", 3),
+      ("worn pirates sail far from home again", 3),
+      ("young pirates sail far too home again", 3),
+    ],
+  )
+}
+
+test "a friend's dare is repaired like any request" {
+  expect_lists(
+    riders.daring_friend("zebra") else panic("a zebra gets home"),
+    "maze",
+    [("made", 1), ("make", 1), ("face", 1)],
+    [("yard", 4), ("zebra", 4)],
+  )
+}
+
+fn slow_lists(ridden: Ride, wishes: [Wish], listed: [Text]) -> (Rows, Rows) {
+  typed = ridden.phrase.words
+  singles = slow_mechanic.single_repairs(typed, listed).map(found => row_for(found.words, wishes))
+  var to_get_home = if ridden.is_home() { [] } else { singles[..min(singles.size, 3)].list() }
+  if not ridden.is_home() and singles.is_empty() {
+    found = slow_mechanic.nearest_repair(typed, listed, most_changes: 3) else panic("too far")
+    to_get_home.push(row_for(found.words, wishes))
+  }
+
+  to_beat = if ridden.is_home() { row_for(typed, wishes).1 } else { 0 }
+  best = singles.filter(row => row.1 > to_beat and singles.all(other => other.1 <= row.1))
+  (to_get_home, best[..min(best.size, 3)])
+}
+
+fn row_for(repaired: [Text], wishes: [Wish]) -> (Text, Int) {
+  tried = ride_of(repaired.join(" "))
+  (repaired.join(" "), wishes.count(wish => wish.is_met_by(tried)))
+}
+
+test "the lists are the slow mechanic's, for any rider" (picks: [Pick; 3], number: u8) {
+  ridden = Ride.of(picks[..each(1..=3)].map(pick => vocabulary[pick]).join(" ")) else return
+  wishes = riders.rider_at(number).request.wishes
+  expect rows_of(repairs_for(ridden, wishes, vocabulary: vocabulary))
+    == slow_lists(ridden, wishes, vocabulary)
+}
+
+test "with the whole word list too, the lists are the slow mechanic's" {
+  set_time_limit(2m)
+  ridden = ride_of(each("i i", "the old mill", "we we"))
+  wishes = riders.rider_at(each(5, 9)).request.wishes
+  expect rows_of(repairs_for(ridden, wishes)) == slow_lists(ridden, wishes, words.all)
+}
