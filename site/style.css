@@ -55,11 +55,19 @@ h1 span { color: var(--gold) }
   padding: 0.5rem 1.25rem 1rem;
 }
 
+/* The repairs go just under the field, as near as they can be to the track that they change. */
+.desk:has(#repairs) {
+  grid-template-rows: auto auto 1fr;
+  grid-template-areas: "builder rider" "repairs rider" "report .";
+}
+
 @media (max-width: 56rem) {
   .desk {
     grid-template: "builder" "rider" "report" / minmax(0, 1fr);
     padding-inline: 0.75rem;
   }
+
+  .desk:has(#repairs) { grid-template: "builder" "repairs" "rider" "report" / minmax(0, 1fr) }
 
   main > header { padding-inline: 0.75rem }
   h1 { font-size: 1.15rem }

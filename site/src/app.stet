@@ -3,6 +3,7 @@ import ./builder { Builder }
 import ./help { HelpButton }
 import ./park
 import ./queue
+import ./repair_lists { RepairLists }
 import ./report { Report }
 import ./rider_card { RiderCard }
 import ./sound { SoundButton }
@@ -12,7 +13,10 @@ import ./stage { Stage }
 with Speaker = BrowserSpeaker {}
 
 // Nothing is saved but a judged ride, the phrase in the field and the choices of rider and sound.
-claim never uses Storage.set except [queue.judge, park.set_text, queue.call, sound.SoundButton]
+claim never uses Storage.set except [queue.judge, park.remember_text, queue.call, sound.SoundButton]
+
+// Only the car's progress along a trip gets a ride judged, so asking and choosing never do.
+claim never uses queue.judge except [park.keep_time, park.skip_to_end]
 
 // No sound gets around `sound.play`, which is where Mute is obeyed.
 claim never uses Speaker.start except [sound.play]
@@ -28,6 +32,7 @@ view Page() {
     <Stage/>
     <div class="desk">
       <Builder/>
+      <RepairLists/>
       <RiderCard/>
       <Report/>
     </div>

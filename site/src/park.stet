@@ -3,6 +3,7 @@ import router
 import storage
 import ./address
 import ./queue
+import ./rules/mechanic { Row }
 import ./rules/music
 import ./rules/phrase
 import ./rules/playback
@@ -29,6 +30,7 @@ pub var seconds = 0.0
 pub live text = @plot.text
 pub live layout = @plot.layout
 pub live trip = @plot.trip
+pub live visit = @plot.visit
 pub live problem = phrase.problem_with(@text)
 
 pub live car = @trip?.car_at(@seconds) else playback.waiting_car
@@ -46,13 +48,26 @@ fn first_text() -> Text {
 
 pub fn set_text(typed: Str) {
   @plot = Plot(typed)
-  @draft.set(typed)
+  remember_text()
+}
+
+fn remember_text() {
+  @draft.set(@plot.text)
   address.forget_phrase()
 }
 
-// A trip counts only for the rider who took it.
+pub fn ask_mechanic() { @plot.ask_mechanic(queue.rider.request.wishes) }
+
+// With no row, this puts the player's own text back.
+pub fn choose_repair(row: Row?) {
+  @plot.choose(row)
+  remember_text()
+}
+
+pub fn dismiss_mechanic() { @plot.dismiss_mechanic() }
+
 pub fn call_rider(position: Size) {
-  if not queue.is_turn_of(position) { @plot.end_trip() }
+  if not queue.is_turn_of(position) { @plot.end_turn() }
   queue.call(position)
 }
 

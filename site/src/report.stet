@@ -1,5 +1,6 @@
 // How the last ride went.
 import ./park
+import ./repair_lists { AskButton }
 import ./rules/drops
 import ./rules/playback { Playback }
 import ./rules/ride { Ride }
@@ -35,7 +36,11 @@ view Outcome(trip: Playback) {
     } else {
       <Figures ride={trip.ride}/>
     }
-    <div class="keepsakes"><SaveButton trip={trip}/><ShareButtons ride={trip.ride}/></div>
+    <div class="keepsakes">
+      if not park.is_pleased { <AskButton/> }
+      <SaveButton trip={trip}/>
+      <ShareButtons ride={trip.ride}/>
+    </div>
   </div>
 }
 

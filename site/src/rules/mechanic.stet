@@ -26,6 +26,19 @@ pub type Repairs {
   pub readonly to_grant_more: List<Repair>,
 }
 
+pub type Goal = get_home | grant_more
+
+pub data Row { goal: Goal, position: Size }
+
+pub fn Repairs.list(self, goal: Goal) -> [Repair] {
+  match goal {
+    :get_home => @to_get_home
+    :grant_more => @to_grant_more
+  }
+}
+
+pub fn Repairs.at(self, row: Row) -> read Repair? { @list(row.goal).get(row.position) }
+
 pub fn repairs_for(ridden: Ride, wishes: [Wish], vocabulary: [Text] = words.all) -> Repairs {
   typed = ridden.phrase.words
   parts = vocabulary.map(word => Part(word))

@@ -1,23 +1,36 @@
-// What stands in the park: the text that was typed, the track that's drawn for it, and the car's
-// trip if it has been sent. They're kept together so that they can't get out of step.
+// What stands in the park: the text that was typed, the track that's drawn for it, the car's
+// trip if it has been sent, and the mechanic if they've been asked. They're kept together so that
+// they can't get out of step.
 import ./layout { Layout, levels_on }
 import ./letters { heights_in }
+import ./mechanic { Repairs, Row }
 import ./phrase
 import ./playback { Playback }
+import ./request { Wish }
 import ./ride { Ride }
+
+// The mechanic's lists, the text that was ridden, and the row that's being tried in its place.
+pub type Visit { pub readonly repairs: Repairs, ridden: Text, pub readonly chosen: Row? = none }
+
+fn Visit.text(self) -> Text {
+  if @chosen is some(row) and @repairs.at(row) is some(repair) { repair.text } else { @ridden }
+}
 
 pub type Plot {
   pub readonly text: Text,
   pub readonly layout: Layout,
   pub readonly trip: Playback? = none,
+  pub readonly visit: Visit? = none,
 }
   claim levels_on(@layout.signs) == heights_in(@text)
   // A trip is always of the phrase that's on show, and on the track that's drawn.
   claim if @trip is some(current) { current.ride.phrase.words == phrase.words_in(@text) }
   claim if @trip is some(current) { current.ride.run.track == @layout.track }
+  // The field has the row that's marked, or else the text that was ridden.
+  claim if @visit is some(current) { @text == current.text() }
 
 pub fn Plot.new(text: Str) -> Plot {
-  claim result.text == text and result.trip is none
+  claim result.text == text and result.trip is none and result.visit is none
 
   Plot { text, layout: Layout(text) }
 }
@@ -26,9 +39,42 @@ pub fn Plot.new(text: Str) -> Plot {
 pub fn Plot.send_car(edit self) -> Bool {
   claim result == phrase.can_be_built(@text)
   claim @text == old @text and (not result or @trip is not none)
+  claim not result or @visit is none
 
   @trip = Playback(Ride.of(@text) else return false)
+  @visit = none
   true
 }
 
-pub fn Plot.end_trip(edit self) { @trip = none }
+// A trip and its repairs are only for the rider who took it.
+pub fn Plot.end_turn(edit self) {
+  claim @text == old @text and @trip is none and @visit is none
+
+  @trip = none
+  @visit = none
+}
+
+pub fn Plot.ask_mechanic(edit self, wishes: [Wish]) {
+  claim @text == old @text and @trip == old @trip
+
+  current = @trip else return
+  @visit = Visit { repairs: mechanic.repairs_for(current.ride, wishes), ridden: @text }
+}
+
+// Builds a row's repair, or with none, the text that was ridden. The car isn't sent.
+pub fn Plot.choose(edit self, row: Row?) {
+  claim if old @visit is some(before) and before.chosen != row {
+    @trip is none and @visit == Visit { ..before, chosen: row }
+  }
+
+  before = @visit else return
+  if before.chosen == row { return }
+  visit = Visit { ..before, chosen: row }
+  self = Plot { ..Plot(visit.text()), visit }
+}
+
+pub fn Plot.dismiss_mechanic(edit self) {
+  claim @text == old @text and @trip == old @trip and @visit is none
+
+  @visit = none
+}

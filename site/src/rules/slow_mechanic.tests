@@ -4,8 +4,9 @@ import ./ride { Ride }
 
 // There are few enough to try every phrase. Some rhyme or begin alike, so that ties are common, and
 // two are long enough to fill a ride.
-pub const vocabulary: List<Text> =
-  ["a", "bob", "butterflies", "i", "marshmallows", "me", "met", "to", "you", "zag", "zig"]
+pub const vocabulary: List<Text> = [
+  "a", "bob", "butterflies", "i", "marshmallows", "me", "met", "to", "you", "zag", "zig",
+]
 
 pub type Pick = Int where 0 <= it < 11
 

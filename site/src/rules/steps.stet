@@ -18,7 +18,9 @@ pub fn Step.new_word(self) -> Text? {
 
 pub fn Step.is_change(self) -> Bool { self is not :keep(_) }
 
-pub fn Step.changes(self) -> Int { if @is_change() { 1 } else { 0 } }
+pub fn Step.changes(self) -> Int {
+  if @is_change() { 1 } else { 0 }
+}
 
 pub fn Step.letter_edits(self) -> Int {
   match self {

@@ -7,6 +7,7 @@ import ./request { Wish }
 import ./ride { Ride }
 import ./riders { Rider }
 import ./run
+import ./steps { Draft, Step }
 
 pub fn problem(found: Problem) -> Text {
   match found {
@@ -137,4 +138,20 @@ pub fn hint(words: [Text], shown: Int) -> Text {
   List
     .filled_by(words.size, i => if i < shown { words[i] } else { "·".repeat(words[i].size) })
     .join(" ")
+}
+
+// Says what a repair changed. A change that's made again and again is only told once.
+pub fn changes(draft: Draft) -> Text {
+  var counts = Map<Text, Int>()
+  for told in draft.steps.filter_map(change) { counts.get_or_insert(told, 0) += 1 }
+  counts.map((told, count) => if count == 1 { told } else { "{told} ({count} times)" }).join(", ")
+}
+
+fn change(step: Step) -> Text? {
+  match step {
+    :keep(_) => none
+    :swap(from, to) => "“{to}” for “{from}”"
+    :add(word) => "“{word}” added"
+    :remove(word) => "“{word}” removed"
+  }
 }
