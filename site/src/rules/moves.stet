@@ -4,18 +4,27 @@ import ./letters { heights_in }
 import ./steps { Step }
 
 // A word that a repair may use.
-pub type Part { pub readonly word: Text, stretch: Stretch }
+pub type Part { pub readonly word: Text, pub readonly stretch: Frozen<Stretch> }
   claim @stretch.levels == heights_in(@word)
 
 pub fn Part.new(word: Str) -> Part {
   claim result.word == word
 
-  Part { word, stretch: Stretch(letters.levels_of(word)) }
+  Part { word, stretch: Frozen.of(Stretch(letters.levels_of(word))) }
 }
 
 // A step, with the track that it lays and its cost, which are worked out once.
-pub type Move { pub readonly step: Step, pub readonly stretch: Stretch, pub readonly edits: Int }
+pub type Move {
+  pub readonly step: Step,
+  pub readonly stretch: Frozen<Stretch>,
+  pub readonly edits: Int,
+}
   claim @stretch.levels == heights_in(@step.new_word() else "")
+
+pub fn Move.is_nearer_than(self, other: Move) -> Bool {
+  if @edits != other.edits { return @edits < other.edits }
+  (@step.new_word() else "") < (other.step.new_word() else "")
+}
 
 pub fn additions(parts: [Part]) -> List<Move> {
   parts.map(part => Move { step: :add(part.word), stretch: part.stretch, edits: part.word.size })
@@ -28,6 +37,6 @@ pub fn moves_for(word: Str, parts: [Part]) -> List<Move> {
     Move { step, stretch: part.stretch, edits: step.letter_edits() }
   })
 
-  moves.push(Move { step: :remove(word), stretch: Stretch([]), edits: word.size })
+  moves.push(Move { step: :remove(word), stretch: Frozen.of(Stretch([])), edits: word.size })
   moves
 }

@@ -25,13 +25,19 @@ type Drafts = List<Draft?> where it.size == headways
 // Any move may open a ride, but after that only a few are worth trying.
 type Menu { all: List<Move>, shortlist: List<Move> }
 
-// The moves are in alphabetical order, which the sort keeps for those that cost the same.
+// With the moves in order of length and then of need, each only has to be compared with one other.
 fn Menu.new(take all: List<Move>) -> Menu {
   var shortlist = List<Move>()
-  for move in all.sorted_by(move => move.edits) {
-    if not shortlist.any(nearer => can_stand_in(nearer, move)) { shortlist.push(move) }
+  for move in all {
+    if shortlist.last() is some(last) and can_stand_in(last, move) and last.is_nearer_than(move) {
+      continue
+    }
+
+    shortlist.push(move)
   }
 
+  // Trying the nearest first saves making drafts that would soon be beaten.
+  shortlist.reverse()
   Menu { all, shortlist }
 }
 
@@ -44,12 +50,13 @@ fn can_stand_in(one: Move, other: Move) -> Bool {
 
 // Returns none if no phrase that's made of these parts gets home.
 pub fn repair_of(words: [Text], parts: [Part]) -> Draft? {
-  additions = Menu(moves.additions(parts))
+  sorted = parts.sorted_by(part => (part.stretch.levels.size, part.stretch.need))
+  additions = Menu(moves.additions(sorted))
   var drafts: Drafts = List.filled(headways, none)
   drafts[slot_of(headway.start)] = Draft.of([])
   add_words(edit drafts, additions)
   for word in words {
-    drafts = past_word(drafts, Menu(moves.moves_for(word, parts)))
+    drafts = past_word(drafts, Menu(moves.moves_for(word, sorted)))
     add_words(edit drafts, additions)
   }
 
