@@ -6,6 +6,7 @@
   border: 1px solid var(--border);
   border-radius: 14px;
   background: var(--card);
+  scroll-margin-block: 0.5rem;
 }
 
 header { display: flex; align-items: center; gap: 0.4rem; padding-left: 0.5rem }

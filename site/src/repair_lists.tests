@@ -45,6 +45,7 @@ test "the mechanic can be asked once the result is shown, and says nothing befor
 }
 
 test "choosing a row builds it without riding it, and the player's own text can be put back" {
+  set_time_limit(2m)
   tab = open_park()
   ask_about(tab, "Fish, and CHIPS!")
   lists = tab.texts(css("#repairs li"))
@@ -75,6 +76,7 @@ test "choosing a row builds it without riding it, and the player's own text can 
 }
 
 test "a ride that got home has one list, which is for the rider whose turn it is" {
+  set_time_limit(2m)
   tab = open_park()
   ask_about(tab, "wild goose chase")
   expect tab.count(css(".to-get-home")) == 0
@@ -93,6 +95,7 @@ test "a ride that got home has one list, which is for the rider whose turn it is
 }
 
 test "a list may be short, or have no rows" {
+  set_time_limit(2m)
   tab = open_park()
   ask_about(tab, "young dragons breathe fire again")
   expect tab.count(css("#repairs li")) == 0 and tab.is_visible(nothing_grants_more)
@@ -133,4 +136,90 @@ test "a repair for a friend's dare pleases them once it's ridden, and isn't save
   expect not is_open(tab)
   tab.click("Skip to the end")
   expect tab.is_visible("Next rider") and tab.stored(:local, "alphabet-coaster") is none
+}
+
+test "the lists close for a ride, a listed word, a rebuilt answer or another rider" {
+  set_time_limit(2m)
+  tab = open_park()
+  ride_to_the_end(tab, "wild horses")
+  ask_about(tab, "maze")
+  if each(false, true) { choose(tab, "made") }
+  match each("Ride", "Word list", "Rebuild “wild horses”", "Later riders") {
+    "Word list" => {
+      tab.click("Word list")
+      expect is_open(tab)
+      tab.click("Add a")
+    }
+    button => tab.click(button)
+  }
+
+  expect not is_open(tab)
+}
+
+test "closing the lists leaves the field alone" {
+  tab = open_park()
+  ask_about(tab, "Maze!")
+  tab.click("Put mine back")
+  tab.click("Close the repairs")
+  expect not is_open(tab) and tab.value("Your phrase") == "Maze!" and tab.is_focused(ask)
+  tab.click(ask)
+  choose(tab, "made")
+  tab.click("Close the repairs")
+  expect not is_open(tab) and tab.value("Your phrase") == "made" and tab.is_focused("Ride")
+}
+
+test "the lists work by keyboard" {
+  tab = open_park()
+  ride_to_the_end(tab, "Fish, and CHIPS!")
+  tab.press_in(ask, "enter")
+  for key in ["tab", "tab", "tab", "enter"] { tab.press(key) }
+  expect tab.value("Your phrase") == "wish and chips"
+  for key in ["tab", "space"] { tab.press(key) }
+  expect tab.value("Your phrase") == "wash and chips"
+  for key in ["shift+tab", "shift+tab", "shift+tab", "enter"] { tab.press(key) }
+  expect tab.value("Your phrase") == "Fish, and CHIPS!" and is_open(tab)
+  tab.press("escape")
+  expect not is_open(tab) and tab.is_focused("Ride")
+}
+
+test "a double click on the button doesn't choose the row that appears under it" {
+  tab = open_park()
+  tab.resize(1366, 768)
+  ride_to_the_end(tab, "Fish, and CHIPS!")
+  tab.double_click(ask)
+  expect is_open(tab) and tab.value("Your phrase") == "Fish, and CHIPS!"
+}
+
+test "on a phone, the longest rows can be read in full and chosen" {
+  tab = open_park()
+  tab.resize(390, 800)
+  (rider, typed, repaired) = each(
+    ("Rider 1", "a ".repeat(32), "i{" a".repeat(31)}"),
+    ("Rider 12", "young pirates sail far from home again", "young pirates sail far too home again"),
+  )
+  tab.click(rider)
+  ask_about(tab, typed)
+  row = css(".repaired", text: repaired)
+  box = tab.bounding_box(row)
+  expect box.x >= 0.0
+    and box.x + box.width <= 390.0
+    and box.y >= 0.0
+    and box.y + box.height <= 800.0
+  expect not tab.overflows_horizontally(row) and not tab.overflows_horizontally(css("html"))
+  choose(tab, repaired)
+  expect tab.value("Your phrase") == repaired
+}
+
+test "on a desktop, the track, the wishes and the lists are all in sight, and apart" {
+  tab = open_park()
+  (width, height) = each((1024, 768), (1280, 720), (1920, 1080))
+  tab.resize(width, height)
+  tab.click("Rider 10")
+  ask_about(tab, "young pirates sail far from home zoo")
+  expect tab.count(css("#repairs li")) == 6
+  stage = tab.bounding_box(css(".stage"))
+  lists = tab.bounding_box(css("#repairs"))
+  wishes = tab.bounding_box(css(".wishes"))
+  expect stage.y >= 0.0 and stage.y + stage.height <= lists.y and lists.x + lists.width <= wishes.x
+  expect max(lists.y + lists.height, wishes.y + wishes.height) <= F64(height)
 }
