@@ -88,6 +88,7 @@ test "the help opens and closes" {
   tab = open_park()
   tab.click("How it works")
   expect tab.has_text(css("dialog"), "falls 10 levels or more")
+  expect tab.has_text(css("dialog"), "ask the mechanic for the nearest repairs")
   tab.click("Got it")
   expect tab.count(css("dialog")) == 0
 }

@@ -33,6 +33,10 @@ pub view HelpButton() {
         <dd>
           "Each request comes from a phrase that made it home. Hints give that phrase away a word at a time, but any phrase that does the job will do."
         </dd>
+        <dt>"The mechanic"</dt>
+        <dd>
+          "If a ride stalls or misses a wish, ask the mechanic for the nearest repairs of your phrase, with words swapped, added or removed. Choose one to see its track, or put yours back. A repair only counts once you've ridden it."
+        </dd>
       </dl>
       <footer><button class="primary" on.click={@is_open = false}>"Got it"</button></footer>
     </dialog.Dialog>
