@@ -93,6 +93,13 @@ test "the help opens and closes" {
   expect tab.count(css("dialog")) == 0
 }
 
+test "the help opens at its top, even on a phone that it overflows" {
+  tab = open_park()
+  tab.resize(390, 600)
+  tab.click("How it works")
+  expect tab.bounding_box(css("dialog h2")).y > 0.0
+}
+
 test "the page fits a phone, even with the longest phrase" {
   tab = open_park()
   tab.resize(340, 700)

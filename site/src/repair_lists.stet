@@ -6,8 +6,11 @@ import ./rules/plot { Visit }
 import ./rules/wording
 
 pub view AskButton() {
+  // The lists are shown with as much of the track as the window has room for.
   fn ask() {
     park.ask_mechanic()
+    Window.scroll_into_view("stage")
+    Window.scroll_into_view("repairs")
     Window.focus("repairs")
   }
 

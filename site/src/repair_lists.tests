@@ -210,6 +210,14 @@ test "on a phone, the longest rows can be read in full and chosen" {
   expect tab.value("Your phrase") == repaired
 }
 
+test "on a phone, asking brings the track into sight with the lists" {
+  tab = open_park()
+  tab.resize(390, 800)
+  ask_about(tab, "Fish, and CHIPS!")
+  lists = tab.bounding_box(css("#repairs"))
+  expect tab.bounding_box(css(".stage")).y >= 0.0 and lists.y + lists.height <= 800.0
+}
+
 test "on a desktop, the track, the wishes and the lists are all in sight, and apart" {
   tab = open_park()
   (width, height) = each((1024, 768), (1280, 720), (1920, 1080))

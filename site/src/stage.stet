@@ -20,7 +20,7 @@ pub view Stage() {
     Window.focus("ride")
   }
 
-  <div class="stage">
+  <div id="stage" class="stage">
     <canvas role="img" aria-label={@description} on.mount={await animate(element)}></canvas>
     if park.is_moving {
       <div class="dashboard">
