@@ -41,6 +41,9 @@ live has_verdict = @trip is some(current) and @seconds >= current.verdict_time()
 pub live finished: Ride? = if @has_verdict { @trip?.ride } else { none }
 pub live is_pleased = @finished is some(tried) and queue.rider.request.is_met_by(tried)
 
+// A row's count of wishes is for the rider whose turn it is.
+tested claim if @visit is some(current) { current.repairs.wishes == queue.rider.request.wishes }
+
 fn first_text() -> Text {
   shared = router.query("ride") else return @draft.value
   phrase.words_in(shared.first_bytes(longest_text)).join(" ")

@@ -38,6 +38,24 @@ pub proof fn heights_follow_on(first: [u8], second: [u8]) {
   claim heights_in(first + second) == heights_in(first) + heights_in(second)
 }
 
+// The heights of some words, one after another.
+pub spec fn levels_in(words: [Text]) -> List<Level> {
+  opaque
+
+  claim result == heights_in(words.join(" "))
+
+  proof levels_are_heights(words.join(" "))
+
+  words.join(" ").bytes.filter_map(level_of)
+}
+
+proof fn levels_are_heights(text: [u8]) { claim text.filter_map(level_of) == heights_in(text) }
+
+pub proof fn words_follow_on(first: [Text], second: [Text]) {
+  about levels_in(first + second)
+  claim levels_in(first + second) == levels_in(first) + levels_in(second)
+}
+
 pub proof fn case_is_ignored(text: [u8]) {
   claim heights_in(text.lower_ascii()) == heights_in(text)
 }

@@ -1,22 +1,39 @@
 // The two lists of repairs that the mechanic offers for a ride.
+import ./letters { levels_in }
 import ./moves { Part }
 import ./nearest
+import ./phrase
 import ./request { Wish }
 import ./ride { Ride }
-import ./single_changes
+import ./run
+import ./single_changes { SingleChange }
 import ./steps { Draft }
 import ./words
 
 pub type Repair { pub readonly draft: Draft, pub readonly text: Text, pub readonly granted: Size }
+  claim @text == @draft.words.join(" ")
+
+// Whether riding its text gets the car home, and grants just as many of these wishes as it says.
+pub spec fn Repair.is_true_for(self, wishes: [Wish]) -> Bool {
+  levels = levels_in(@draft.words)
+  phrase.can_be_built(@text)
+    and run.clears_every_letter(levels)
+    and @granted == wishes.count(wish => wish.is_granted_on(levels))
+}
 
 // The searches only go by the letters. What's offered has been ridden and judged as any phrase is.
 fn Repair.new(take draft: Draft, wishes: [Wish]) -> Repair {
+  proved require steps.gets_home(draft.words)
+  claim result.draft == draft and result.is_true_for(wishes)
+
   text = draft.text()
-  tried = Ride.of(text) else panic("a repair has 2 to 32 letters, in listed words")
+  tried = Ride.of(text) else panic("a repair's words are all listed")
   Repair { draft, text, granted: granted_by(tried, wishes) }
 }
 
 fn granted_by(tried: Ride, wishes: [Wish]) -> Size {
+  claim result == request.count_granted(tried.phrase.levels, wishes)
+
   if tried.is_home() { wishes.count(wish => wish.is_met_by(tried)) } else { 0 }
 }
 
@@ -25,6 +42,8 @@ pub type Repairs {
   pub readonly to_get_home: List<Repair>,
   pub readonly to_grant_more: List<Repair>,
 }
+  claim every repair in @to_get_home { repair.is_true_for(@wishes) }
+  claim every repair in @to_grant_more { repair.is_true_for(@wishes) }
 
 pub type Goal = get_home | grant_more
 
@@ -37,30 +56,50 @@ pub fn Repairs.list(self, goal: Goal) -> [Repair] {
   }
 }
 
-pub fn Repairs.at(self, row: Row) -> read Repair? { @list(row.goal).get(row.position) }
+pub fn Repairs.has(self, row: Row) -> Bool { row.position < @list(row.goal).size }
 
 pub fn repairs_for(ridden: Ride, wishes: [Wish], vocabulary: [Text] = words.all) -> Repairs {
+  claim result.wishes == wishes
+  claim every repair in result.to_get_home + result.to_grant_more {
+    repair.draft.is_repair_of(ridden.phrase.words)
+  }
+
+  // Nobody is sent to a repair that does no more for the rider than their own phrase did.
+  claim every repair in result.to_grant_more {
+    repair.draft.changes == 1
+      and repair.granted > request.count_granted(ridden.phrase.levels, wishes)
+  }
+
   typed = ridden.phrase.words
   parts = vocabulary.map(word => Part(word))
   changes = single_changes.all_for(typed, wishes, parts)
-
-  var to_get_home = List<Draft>()
-  if not ridden.is_home() {
-    to_get_home = single_changes.nearest(typed, changes)
-    if to_get_home.is_empty() and nearest.repair_of(typed, parts) is some(draft) {
-      to_get_home.push(draft)
-    }
-  }
-
-  var to_grant_more = List<Draft>()
-  if changes.map(change => change.granted).max() is some(most)
-      and most > granted_by(ridden, wishes) {
-    to_grant_more = single_changes.nearest(typed, changes.filter(change => change.granted == most))
-  }
-
+  to_get_home = if ridden.is_home() { [] } else { nearest_home(typed, changes, parts) }
+  to_grant_more = nearest_best(typed, changes, granted_by(ridden, wishes))
   Repairs {
     wishes,
     to_get_home: to_get_home.map(draft => Repair(draft, wishes)),
     to_grant_more: to_grant_more.map(draft => Repair(draft, wishes)),
   }
+}
+
+fn nearest_home(typed: [Text], changes: [SingleChange], parts: [Part]) -> List<Draft> {
+  proved require every change in changes { change.repairs(typed) }
+  claim every draft in result { draft.is_repair_of(typed) }
+
+  if not changes.is_empty() { return single_changes.nearest(typed, changes) }
+  [nearest.repair_of(typed, parts) else return []]
+}
+
+fn nearest_best(typed: [Text], changes: [SingleChange], to_beat: Size) -> List<Draft> {
+  proved require every change in changes { change.repairs(typed) }
+  claim every draft in result { draft.is_repair_of(typed) and draft.changes == 1 }
+  claim every draft in result {
+    any change in changes {
+      draft.words == change.words_from(typed) and change.granted > to_beat
+    }
+  }
+
+  most = changes.map(change => change.granted).max() else return []
+  if most <= to_beat { return [] }
+  single_changes.nearest(typed, changes.filter(change => change.granted == most))
 }

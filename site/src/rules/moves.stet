@@ -1,11 +1,11 @@
 // Everything that the mechanic could do at one place in a phrase.
 import ./headway { Stretch }
-import ./letters { heights_in }
+import ./letters { levels_in }
 import ./steps { Step }
 
 // A word that a repair may use.
 pub type Part { pub readonly word: Text, pub readonly stretch: Frozen<Stretch> }
-  claim @stretch.levels == heights_in(@word)
+  claim @stretch.levels == levels_in([@word])
 
 pub fn Part.new(word: Str) -> Part {
   claim result.word == word
@@ -19,7 +19,7 @@ pub type Move {
   pub readonly stretch: Frozen<Stretch>,
   pub readonly edits: Int,
 }
-  claim @stretch.levels == heights_in(@step.new_word() else "")
+  claim @stretch.levels == levels_in(steps.new_words([@step]))
 
 pub fn Move.is_nearer_than(self, other: Move) -> Bool {
   if @edits != other.edits { return @edits < other.edits }
@@ -27,11 +27,15 @@ pub fn Move.is_nearer_than(self, other: Move) -> Bool {
 }
 
 pub fn additions(parts: [Part]) -> List<Move> {
+  claim every move in result { steps.old_words([move.step]).is_empty() }
+
   parts.map(part => Move { step: :add(part.word), stretch: part.stretch, edits: part.word.size })
 }
 
 // The ways to keep a word, swap it or remove it.
 pub fn moves_for(word: Str, parts: [Part]) -> List<Move> {
+  claim every move in result { steps.old_words([move.step]) == [word] }
+
   var moves = parts.map(part => {
     step: Step = if part.word == word { :keep(word) } else { :swap(word, part.word) }
     Move { step, stretch: part.stretch, edits: step.letter_edits() }

@@ -3,11 +3,11 @@
 // It goes through the player's words in order. Two drafts with the same headway can be finished in
 // just the same ways, so only the nearer of them is kept. They have as many letters as each other,
 // so nothing that's added later can change their alphabetical order.
-import ./headway { Headway }
-import ./letters
+import ./headway { Headway, headway_over }
+import ./letters { levels_in }
 import ./moves { Move, Part }
 import ./phrase
-import ./steps { Draft }
+import ./steps { Draft, old_words }
 
 const releases = letters.top_level + 1
 const headways = (phrase.most_letters + 1) * releases
@@ -19,14 +19,14 @@ fn slot_of(reached: Headway) -> Slot { reached.size * releases + reached.release
 
 fn headway_in(slot: Slot) -> Headway { Headway { release: slot % releases, size: slot / releases } }
 
-// The nearest draft that's known for each headway.
-type Drafts = List<Draft?> where it.size == headways
-
 // Any move may open a ride, but after that only a few are worth trying.
 type Menu { all: List<Move>, shortlist: List<Move> }
+  claim every move in @shortlist { @all.has(move) }
 
 // With the moves in order of length and then of need, each only has to be compared with one other.
 fn Menu.new(take all: List<Move>) -> Menu {
+  claim result.all == all
+
   var shortlist = List<Move>()
   for move in all {
     if shortlist.last() is some(last) and can_stand_in(last, move) and last.is_nearer_than(move) {
@@ -50,56 +50,95 @@ fn can_stand_in(one: Move, other: Move) -> Bool {
 
 // Returns none if no phrase that's made of these parts gets home.
 pub fn repair_of(words: [Text], parts: [Part]) -> Draft? {
+  claim if result is some(draft) { draft.is_repair_of(words) }
+
   sorted = parts.sorted_by(part => (part.stretch.levels.size, part.stretch.need))
   additions = Menu(moves.additions(sorted))
-  var drafts: Drafts = List.filled(headways, none)
-  drafts[slot_of(headway.start)] = Draft.of([])
-  add_words(edit drafts, additions)
-  for word in words {
-    drafts = past_word(drafts, Menu(moves.moves_for(word, sorted)))
-    add_words(edit drafts, additions)
+  var drafts = Drafts { typed: [] }
+  drafts.nearest[slot_of(headway.start)] = Draft.of([])
+  drafts.add_words(additions)
+  for at, word in words {
+    invariant drafts.typed == words[..at]
+
+    drafts = drafts.past(word, Menu(moves.moves_for(word, sorted)))
+    drafts.add_words(additions)
   }
 
-  nearest_whole_ride(drafts)
+  drafts.nearest_whole_ride()
 }
 
-fn past_word(before: Drafts, menu: Menu) -> Drafts {
-  var after: Drafts = List.filled(headways, none)
+// For each headway, the nearest draft that's known for the player's first few words.
+type Drafts { typed: List<Text>, nearest: List<Draft?> = List.filled(headways, none) }
+  claim @nearest.size == headways
+  claim every slot in 0..headways {
+    if @nearest[slot] is some(draft) {
+      old_words(draft.steps) == @typed and headway_over(levels_in(draft.words)) == headway_in(slot)
+    }
+  }
+
+// The drafts that keep, swap or remove the player's next word.
+fn Drafts.past(take self, word: Text, menu: Menu) -> Drafts {
+  proved require every move in menu.all { old_words([move.step]) == [word] }
+  claim result.typed == @typed + [word]
+
+  var after = Drafts { typed: @typed + [word] }
   for slot in 0..headways {
-    if before[slot] is some(draft) { extend(edit after, draft, headway_in(slot), menu) }
+    if @nearest[slot] is some(draft) { after.extend(draft, headway_in(slot), menu) }
   }
 
   after
 }
 
-fn add_words(edit drafts: Drafts, additions: Menu) {
+fn Drafts.add_words(edit self, additions: Menu) {
+  proved require every move in additions.all { old_words([move.step]).is_empty() }
+  claim @typed == old @typed
+
   for slot in 0..headways {
-    if copy drafts[slot] is some(draft) { extend(edit drafts, draft, headway_in(slot), additions) }
+    if copy @nearest[slot] is some(draft) { @extend(draft, headway_in(slot), additions) }
   }
 }
 
 // Tries each move on a draft, and keeps those that beat what's known.
-fn extend(edit drafts: Drafts, draft: Draft, reached: Headway, menu: Menu) {
+fn Drafts.extend(edit self, draft: Draft, reached: Headway, menu: Menu) {
+  proved require headway_over(levels_in(draft.words)) == reached
+  proved require every move in menu.all {
+    old_words(draft.steps) + old_words([move.step]) == @typed
+  }
+
+  claim @typed == old @typed
+
   for move in if reached.size == 0 { menu.all[..] } else { menu.shortlist[..] } {
-    slot = slot_of(reached.after(move.stretch) else continue)
-    cost = (draft.changes + move.step.changes(), draft.edits + move.edits)
-    if drafts[slot] is some(rival) and (rival.changes, rival.edits) < cost { continue }
-    keep_nearer(edit drafts[slot], draft.then(move.step))
+    @try_move(draft, reached, move)
   }
 }
 
-fn nearest_whole_ride(drafts: Drafts) -> Draft? {
-  var nearest: Draft? = none
+fn Drafts.try_move(edit self, draft: Draft, reached: Headway, move: Move) {
+  proved require headway_over(levels_in(draft.words)) == reached
+  proved require old_words(draft.steps) + old_words([move.step]) == @typed
+  claim @typed == old @typed
+
+  slot = slot_of(reached.after(move.stretch) else return)
+  cost = (draft.changes + move.step.changes(), draft.edits + move.edits)
+  if @nearest[slot] is some(rival) and (rival.changes, rival.edits) < cost { return }
+  longer = draft.then(move.step)
+  proof headway.follows_on(levels_in(draft.words), move.stretch)
+  prove levels_in(longer.words) == levels_in(draft.words) + move.stretch.levels
+  if beats(longer, @nearest[slot]) { @nearest[slot] = longer }
+}
+
+fn Drafts.nearest_whole_ride(self) -> Draft? {
+  claim if result is some(draft) { draft.is_repair_of(@typed) }
+
+  var best: Draft? = none
   for slot in 0..headways {
-    if headway_in(slot).is_whole_ride() and drafts[slot] is some(draft) {
-      keep_nearer(edit nearest, draft)
-    }
+    draft = @nearest[slot] else continue
+    if headway_in(slot).is_whole_ride() and beats(draft, best) { best = draft }
   }
 
-  nearest
+  best
 }
 
-fn keep_nearer(edit known: Draft?, take draft: Draft) {
-  if known is some(rival) and not draft.is_nearer_than(rival) { return }
-  known = draft
+fn beats(draft: Draft, known: read Draft?) -> Bool {
+  rival = known else return true
+  draft.is_nearer_than(rival)
 }

@@ -11,9 +11,11 @@ import ./ride { Ride }
 
 // The mechanic's lists, the text that was ridden, and the row that's being tried in its place.
 pub type Visit { pub readonly repairs: Repairs, ridden: Text, pub readonly chosen: Row? = none }
+  claim if @chosen is some(row) { @repairs.has(row) }
 
 fn Visit.text(self) -> Text {
-  if @chosen is some(row) and @repairs.at(row) is some(repair) { repair.text } else { @ridden }
+  row = @chosen else return @ridden
+  @repairs.list(row.goal)[row.position].text
 }
 
 pub type Plot {
@@ -55,7 +57,10 @@ pub fn Plot.end_turn(edit self) {
 }
 
 pub fn Plot.ask_mechanic(edit self, wishes: [Wish]) {
-  claim @text == old @text and @trip == old @trip
+  claim @text == old @text and identical(@trip, old @trip)
+  claim if @trip is not none {
+    @visit is some(made) and made.repairs.wishes == wishes and made.ridden == @text
+  }
 
   current = @trip else return
   @visit = Visit { repairs: mechanic.repairs_for(current.ride, wishes), ridden: @text }
@@ -63,6 +68,7 @@ pub fn Plot.ask_mechanic(edit self, wishes: [Wish]) {
 
 // Builds a row's repair, or with none, the text that was ridden. The car isn't sent.
 pub fn Plot.choose(edit self, row: Row?) {
+  require if @visit is some(current) and row is some(wanted) { current.repairs.has(wanted) }
   claim if old @visit is some(before) and before.chosen != row {
     @trip is none and @visit == Visit { ..before, chosen: row }
   }
@@ -74,7 +80,7 @@ pub fn Plot.choose(edit self, row: Row?) {
 }
 
 pub fn Plot.dismiss_mechanic(edit self) {
-  claim @text == old @text and @trip == old @trip and @visit is none
+  claim @text == old @text and identical(@trip, old @trip) and @visit is none
 
   @visit = none
 }

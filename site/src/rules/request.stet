@@ -58,6 +58,10 @@ pub spec fn grants_all(levels: [Level], wishes: [Wish]) -> Bool {
   clears_every_letter(levels) and every wish in wishes { wish.is_granted_on(levels) }
 }
 
+pub spec fn count_granted(levels: [Level], wishes: [Wish]) -> Int {
+  if clears_every_letter(levels) { wishes.count(wish => wish.is_granted_on(levels)) } else { 0 }
+}
+
 pub fn Wish.is_met_by(self, tried: Ride) -> Bool {
   claim if tried.is_home() { result == @is_granted_on(tried.phrase.levels) }
 

@@ -1,4 +1,6 @@
 // The steps that turn one phrase into another, a word at a time, and how far they take it.
+import ./letters { levels_in }
+import ./run
 
 pub type Step = keep(word: Text) | swap(from: Text, to: Text) | add(word: Text) | remove(word: Text)
 
@@ -47,6 +49,10 @@ fn edits_between(from: Str, to: Str) -> Int {
   row[to.size]
 }
 
+pub spec fn old_words(steps: [Step]) -> List<Text> { steps.filter_map(step => step.old_word()) }
+
+pub spec fn new_words(steps: [Step]) -> List<Text> { steps.filter_map(step => step.new_word()) }
+
 // A phrase, or the start of one, with the steps that made it from the player's.
 pub type Draft {
   pub readonly steps: List<Step> = [],
@@ -54,8 +60,17 @@ pub type Draft {
   pub readonly changes: Int = 0,
   pub readonly edits: Int = 0,
 }
-  claim @words == @steps.filter_map(step => step.new_word())
+  claim @words == new_words(@steps)
   claim @changes == @steps.count(step => step.is_change())
+
+// Whether it's made from these words by its steps, and has 2 to 32 letters that get the car home.
+pub spec fn Draft.is_repair_of(self, typed: [Text]) -> Bool {
+  old_words(@steps) == typed and gets_home(@words)
+}
+
+pub spec fn gets_home(words: [Text]) -> Bool {
+  2 <= levels_in(words).size <= 32 and run.clears_every_letter(levels_in(words))
+}
 
 pub fn Draft.of(steps: [Step]) -> Draft {
   claim result.steps == steps
