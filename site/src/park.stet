@@ -59,7 +59,7 @@ fn remember_text() {
   address.forget_phrase()
 }
 
-pub fn ask_mechanic() { @plot.ask_mechanic(queue.rider.request.wishes) }
+pub fn ask_mechanic() { @plot.ask_mechanic(queue.rider.request) }
 
 // With no row, this puts the player's own text back.
 pub fn choose_repair(row: Row?) {

@@ -3,7 +3,7 @@ import ./letters { levels_in }
 import ./moves { Part }
 import ./nearest
 import ./phrase
-import ./request { Wish }
+import ./request { Request, Wish }
 import ./ride { Ride }
 import ./run
 import ./single_changes { SingleChange }
@@ -58,20 +58,53 @@ pub fn Repairs.list(self, goal: Goal) -> [Repair] {
 
 pub fn Repairs.has(self, row: Row) -> Bool { row.position < @list(row.goal).size }
 
-pub fn repairs_for(ridden: Ride, wishes: [Wish], vocabulary: [Text] = words.all) -> Repairs {
-  claim result.wishes == wishes
-  claim every repair in result.to_get_home + result.to_grant_more {
-    repair.draft.is_repair_of(ridden.phrase.words)
+pub fn repairs_for(ridden: Ride, asked: Request) -> Repairs {
+  claim result.wishes == asked.wishes and result.are_for(ridden)
+
+  // After any stall a repair is offered, and no phrase that gets home is fewer changes away.
+  claim result.to_get_home.is_empty() == ridden.is_home()
+  claim every other: List<Text> {
+    if steps.gets_home(other) and every word in other { words.is_listed(word) } {
+      every repair in result.to_get_home {
+        repair.draft.changes <= steps.changes_between(ridden.phrase.words, other)
+      }
+    }
   }
 
-  // Nobody is sent to a repair that does no more for the rider than their own phrase did.
-  claim every repair in result.to_grant_more {
-    repair.draft.changes == 1
-      and repair.granted > request.count_granted(ridden.phrase.levels, wishes)
+  // There's always some way home, since the rider's request came from one.
+  prove steps.gets_home(asked.source.phrase.words)
+  prove every word in asked.source.phrase.words { words.all.has(word) }
+  repairs_from(words.all, ridden, asked.wishes)
+}
+
+pub spec fn Repairs.are_for(self, ridden: Ride) -> Bool {
+  (every repair in @to_get_home + @to_grant_more { repair.draft.is_repair_of(ridden.phrase.words) })
+    // Nobody is sent to a repair that does no more for the rider than their own phrase did.
+    and every repair in @to_grant_more {
+      repair.draft.changes == 1
+        and repair.granted > request.count_granted(ridden.phrase.levels, @wishes)
+    }
+}
+
+fn repairs_from(vocabulary: [Text], ridden: Ride, wishes: [Wish]) -> Repairs {
+  claim result.wishes == wishes and result.are_for(ridden)
+  claim if ridden.is_home() { result.to_get_home.is_empty() }
+  claim every other: List<Text> {
+    if not ridden.is_home()
+        and steps.gets_home(other)
+        and every word in other { vocabulary.has(word) } {
+      not result.to_get_home.is_empty() and every repair in result.to_get_home {
+        repair.draft.changes <= steps.changes_between(ridden.phrase.words, other)
+      }
+    }
   }
 
   typed = ridden.phrase.words
   parts = vocabulary.map(word => Part(word))
+  prove every other: List<Text> {
+    if every word in other { vocabulary.has(word) } { moves.is_made_of(other, parts) }
+  }
+
   changes = single_changes.all_for(typed, wishes, parts)
   to_get_home = if ridden.is_home() { [] } else { nearest_home(typed, changes, parts) }
   to_grant_more = nearest_best(typed, changes, granted_by(ridden, wishes))
@@ -84,7 +117,14 @@ pub fn repairs_for(ridden: Ride, wishes: [Wish], vocabulary: [Text] = words.all)
 
 fn nearest_home(typed: [Text], changes: [SingleChange], parts: [Part]) -> List<Draft> {
   proved require every change in changes { change.repairs(typed) }
+  proved require not steps.gets_home(typed)
   claim every draft in result { draft.is_repair_of(typed) }
+  claim every other: List<Text> {
+    if steps.gets_home(other) and moves.is_made_of(other, parts) {
+      not result.is_empty()
+        and every draft in result { draft.changes <= steps.changes_between(typed, other) }
+    }
+  }
 
   if not changes.is_empty() { return single_changes.nearest(typed, changes) }
   [nearest.repair_of(typed, parts) else return []]

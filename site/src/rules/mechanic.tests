@@ -19,7 +19,7 @@ fn regular(name: Str) -> Rider {
 }
 
 fn lists_for(rider: Rider, text: Str) -> (Rows, Rows) {
-  rows_of(repairs_for(ride_of(text), rider.request.wishes))
+  rows_of(repairs_for(ride_of(text), rider.request))
 }
 
 fn expect_lists(rider: Rider, text: Str, to_get_home: Rows, to_grant_more: Rows) {
@@ -118,13 +118,12 @@ fn row_for(repaired: [Text], wishes: [Wish]) -> (Text, Int) {
 test "the lists are the slow mechanic's, for any rider" (picks: [Pick; 3], number: u8) {
   ridden = Ride.of(picks[..each(1..=3)].map(pick => vocabulary[pick]).join(" ")) else return
   wishes = riders.rider_at(number).request.wishes
-  expect rows_of(repairs_for(ridden, wishes, vocabulary: vocabulary))
-    == slow_lists(ridden, wishes, vocabulary)
+  expect rows_of(repairs_from(vocabulary, ridden, wishes)) == slow_lists(ridden, wishes, vocabulary)
 }
 
 test "with the whole word list too, the lists are the slow mechanic's" {
   set_time_limit(2m)
   ridden = ride_of(each("i i", "the old mill", "we we"))
-  wishes = riders.rider_at(each(5, 9)).request.wishes
-  expect rows_of(repairs_for(ridden, wishes)) == slow_lists(ridden, wishes, words.all)
+  asked = riders.rider_at(each(5, 9)).request
+  expect rows_of(repairs_for(ridden, asked)) == slow_lists(ridden, asked.wishes, words.all)
 }

@@ -9,6 +9,8 @@ import ./moves { Move, Part }
 import ./phrase
 import ./steps { Draft, old_words }
 
+part nearest_proof
+
 const releases = letters.top_level + 1
 const headways = (phrase.most_letters + 1) * releases
 
@@ -22,6 +24,9 @@ fn headway_in(slot: Slot) -> Headway { Headway { release: slot % releases, size:
 // Any move may open a ride, but after that only a few are worth trying.
 type Menu { all: List<Move>, shortlist: List<Move> }
   claim every move in @shortlist { @all.has(move) }
+  claim every move in @all {
+    any other in @shortlist { can_stand_in(other, move) }
+  }
 
 // With the moves in order of length and then of need, each only has to be compared with one other.
 fn Menu.new(take all: List<Move>) -> Menu {
@@ -51,17 +56,30 @@ fn can_stand_in(one: Move, other: Move) -> Bool {
 // Returns none if no phrase that's made of these parts gets home.
 pub fn repair_of(words: [Text], parts: [Part]) -> Draft? {
   claim if result is some(draft) { draft.is_repair_of(words) }
+  claim every other: List<Text> {
+    if moves.is_made_of(other, parts) and steps.gets_home(other) {
+      result is some(draft) and draft.changes <= steps.changes_between(words, other)
+    }
+  }
 
   sorted = parts.sorted_by(part => (part.stretch.levels.size, part.stretch.need))
   additions = Menu(moves.additions(sorted))
   var drafts = Drafts { typed: [] }
   drafts.nearest[slot_of(headway.start)] = Draft.of([])
   drafts.add_words(additions)
+  proof first_drafts_are_nearest(drafts, additions.all, sorted)
   for at, word in words {
-    invariant drafts.typed == words[..at]
+    invariant drafts.typed == words[..at] and drafts.are_nearest(sorted)
 
-    drafts = drafts.past(word, Menu(moves.moves_for(word, sorted)))
+    spec before = drafts
+    menu = Menu(moves.moves_for(word, sorted))
+    drafts = drafts.past(word, menu)
     drafts.add_words(additions)
+    proof next_drafts_are_nearest(before, drafts, word, menu.all, additions.all, sorted)
+  }
+
+  prove every other: List<Text> {
+    if moves.is_made_of(other, parts) { moves.is_made_of(other, sorted) }
   }
 
   drafts.nearest_whole_ride()
@@ -77,12 +95,15 @@ type Drafts { typed: List<Text>, nearest: List<Draft?> = List.filled(headways, n
   }
 
 // The drafts that keep, swap or remove the player's next word.
-fn Drafts.past(take self, word: Text, menu: Menu) -> Drafts {
+fn Drafts.past(self, word: Text, menu: Menu) -> Drafts {
   proved require every move in menu.all { old_words([move.step]) == [word] }
   claim result.typed == @typed + [word]
+  claim result.follow(self, menu.all, headways)
 
-  var after = Drafts { typed: @typed + [word] }
+  var after = Drafts { typed: copy @typed + [word] }
   for slot in 0..headways {
+    invariant after.follow(self, menu.all, slot)
+
     if @nearest[slot] is some(draft) { after.extend(draft, headway_in(slot), menu) }
   }
 
@@ -91,9 +112,12 @@ fn Drafts.past(take self, word: Text, menu: Menu) -> Drafts {
 
 fn Drafts.add_words(edit self, additions: Menu) {
   proved require every move in additions.all { old_words([move.step]).is_empty() }
-  claim @typed == old @typed
+  claim @typed == old @typed and @are_no_farther_than(old self)
+  claim @follow(self, additions.all, headways)
 
   for slot in 0..headways {
+    invariant @are_no_farther_than(old self) and @follow(self, additions.all, slot)
+
     if copy @nearest[slot] is some(draft) { @extend(draft, headway_in(slot), additions) }
   }
 }
@@ -105,17 +129,36 @@ fn Drafts.extend(edit self, draft: Draft, reached: Headway, menu: Menu) {
     old_words(draft.steps) + old_words([move.step]) == @typed
   }
 
-  claim @typed == old @typed
+  claim @typed == old @typed and @are_no_farther_than(old self)
+  claim every move in menu.all { @have_tried(move, reached, draft.changes) }
+  claim @are_unbeaten_up_to(old self, slot_of(reached), draft.changes)
 
-  for move in if reached.size == 0 { menu.all[..] } else { menu.shortlist[..] } {
+  choices = if reached.size == 0 { menu.all[..] } else { menu.shortlist[..] }
+  for at, move in choices {
+    invariant @are_no_farther_than(old self)
+    invariant every earlier in 0..at { @have_tried(choices[earlier], reached, draft.changes) }
+    invariant @are_unbeaten_up_to(old self, slot_of(reached), draft.changes)
+
     @try_move(draft, reached, move)
+  }
+
+  prove every move in menu.all { @have_tried(move, reached, draft.changes) } by {
+    if reached.size > 0 {
+      prove every other in menu.shortlist {
+        if can_stand_in(other, move) { @have_tried(move, reached, draft.changes) }
+      } by {
+        stands_in(other, move, reached)
+      }
+    }
   }
 }
 
 fn Drafts.try_move(edit self, draft: Draft, reached: Headway, move: Move) {
   proved require headway_over(levels_in(draft.words)) == reached
   proved require old_words(draft.steps) + old_words([move.step]) == @typed
-  claim @typed == old @typed
+  claim @typed == old @typed and @are_no_farther_than(old self)
+  claim @have_tried(move, reached, draft.changes)
+  claim @are_unbeaten_up_to(old self, slot_of(reached), draft.changes)
 
   slot = slot_of(reached.after(move.stretch) else return)
   cost = (draft.changes + move.step.changes(), draft.edits + move.edits)
@@ -128,6 +171,11 @@ fn Drafts.try_move(edit self, draft: Draft, reached: Headway, move: Move) {
 
 fn Drafts.nearest_whole_ride(self) -> Draft? {
   claim if result is some(draft) { draft.is_repair_of(@typed) }
+  claim every slot in 0..headways {
+    if headway_in(slot).is_whole_ride() and @nearest[slot] is some(other) {
+      result is some(draft) and draft.changes <= other.changes
+    }
+  }
 
   var best: Draft? = none
   for slot in 0..headways {

@@ -6,7 +6,7 @@ import ./letters { heights_in }
 import ./mechanic { Repairs, Row }
 import ./phrase
 import ./playback { Playback }
-import ./request { Wish }
+import ./request { Request }
 import ./ride { Ride }
 
 // The mechanic's lists, the text that was ridden, and the row that's being tried in its place.
@@ -56,14 +56,14 @@ pub fn Plot.end_turn(edit self) {
   @visit = none
 }
 
-pub fn Plot.ask_mechanic(edit self, wishes: [Wish]) {
+pub fn Plot.ask_mechanic(edit self, asked: Request) {
   claim @text == old @text and identical(@trip, old @trip)
   claim if @trip is not none {
-    @visit is some(made) and made.repairs.wishes == wishes and made.ridden == @text
+    @visit is some(made) and made.repairs.wishes == asked.wishes and made.ridden == @text
   }
 
   current = @trip else return
-  @visit = Visit { repairs: mechanic.repairs_for(current.ride, wishes), ridden: @text }
+  @visit = Visit { repairs: mechanic.repairs_for(current.ride, asked), ridden: @text }
 }
 
 // Builds a row's repair, or with none, the text that was ridden. The car isn't sent.

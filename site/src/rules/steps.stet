@@ -53,6 +53,19 @@ pub spec fn old_words(steps: [Step]) -> List<Text> { steps.filter_map(step => st
 
 pub spec fn new_words(steps: [Step]) -> List<Text> { steps.filter_map(step => step.new_word()) }
 
+// The fewest words that have to be swapped, added or removed to turn one phrase into another.
+pub spec fn changes_between(from: [Text], to: [Text]) -> Int {
+  claim result >= 0 and (result > 0 or from == to)
+
+  if from.is_empty() or to.is_empty() { return from.size + to.size }
+  (from_rest, to_rest) = (from[..from.size - 1], to[..to.size - 1])
+  by_removing = changes_between(from_rest, to) + 1
+  by_adding = changes_between(from, to_rest) + 1
+  by_swapping = changes_between(from_rest, to_rest)
+    + if from[from.size - 1] == to[to.size - 1] { 0 } else { 1 }
+  min(by_swapping, min(by_removing, by_adding))
+}
+
 // A phrase, or the start of one, with the steps that made it from the player's.
 pub type Draft {
   pub readonly steps: List<Step> = [],
