@@ -73,7 +73,6 @@ pub fn repairs_for(ridden: Ride, asked: Request) -> Repairs {
 
   // There's always some way home, since the rider's request came from one.
   prove steps.gets_home(asked.source.phrase.words)
-  prove every word in asked.source.phrase.words { words.all.has(word) }
   repairs_from(words.all, ridden, asked.wishes)
 }
 

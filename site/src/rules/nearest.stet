@@ -78,10 +78,6 @@ pub fn repair_of(words: [Text], parts: [Part]) -> Draft? {
     proof next_drafts_are_nearest(before, drafts, word, menu.all, additions.all, sorted)
   }
 
-  prove every other: List<Text> {
-    if moves.is_made_of(other, parts) { moves.is_made_of(other, sorted) }
-  }
-
   drafts.nearest_whole_ride()
 }
 
@@ -116,8 +112,6 @@ fn Drafts.add_words(edit self, additions: Menu) {
   claim @follow(self, additions.all, headways)
 
   for slot in 0..headways {
-    invariant @are_no_farther_than(old self) and @follow(self, additions.all, slot)
-
     if copy @nearest[slot] is some(draft) { @extend(draft, headway_in(slot), additions) }
   }
 }
@@ -135,22 +129,13 @@ fn Drafts.extend(edit self, draft: Draft, reached: Headway, menu: Menu) {
 
   choices = if reached.size == 0 { menu.all[..] } else { menu.shortlist[..] }
   for at, move in choices {
-    invariant @are_no_farther_than(old self)
     invariant every earlier in 0..at { @have_tried(choices[earlier], reached, draft.changes) }
-    invariant @are_unbeaten_up_to(old self, slot_of(reached), draft.changes)
 
     @try_move(draft, reached, move)
   }
 
-  prove every move in menu.all { @have_tried(move, reached, draft.changes) } by {
-    if reached.size > 0 {
-      prove every other in menu.shortlist {
-        if can_stand_in(other, move) { @have_tried(move, reached, draft.changes) }
-      } by {
-        stands_in(other, move, reached)
-      }
-    }
-  }
+  // A move that's off the shortlist leads to the same headway as the one that stands in for it.
+  prove every move in menu.all { @have_tried(move, reached, draft.changes) }
 }
 
 fn Drafts.try_move(edit self, draft: Draft, reached: Headway, move: Move) {

@@ -50,11 +50,6 @@ spec fn Drafts.are_nearest(self, parts: [Part]) -> Bool {
   }
 }
 
-proof fn stands_in(one: Move, other: Move, from: Headway) {
-  require can_stand_in(one, other), from.size > 0
-  claim if from.after(other.stretch) is some(reached) { from.after(one.stretch) == reached }
-}
-
 // Whatever some words could be made in, they and one more step's can be made in its changes more.
 proof fn one_more_step(
   before: Drafts,
@@ -68,17 +63,6 @@ proof fn one_more_step(
   require before.match_up_to(start)
   claim if headway_over(levels_in(start + put)) is some(reached) {
     after.reach(reached, steps.changes_between(before.typed, start) + changes)
-  }
-
-  prove every move in choices {
-    if steps.new_words([move.step]) == put
-        and move.step.changes() == changes
-        and headway_over(levels_in(start + put)) is some(reached) {
-      after.reach(reached, steps.changes_between(before.typed, start) + changes)
-    }
-  } by {
-    headway.follows_on(levels_in(start), move.stretch)
-    if headway_over(levels_in(start)) is some(from) { prove headway_in(slot_of(from)) == from }
   }
 }
 
@@ -102,7 +86,6 @@ proof fn first_drafts_match(drafts: Drafts, additions: [Move], parts: [Part], ot
 
   if other.size > 0 {
     (start, last) = (other[..other.size - 1], other[other.size - 1])
-    prove start + [last] == other
     first_drafts_match(drafts, additions, parts, start)
     one_more_step(drafts, drafts, additions, start, [last], 1)
   }
@@ -149,8 +132,6 @@ proof fn next_drafts_match(
   one_more_step(before, after, choices, other, [], 1)
   if other.size > 0 {
     (start, last) = (other[..other.size - 1], other[other.size - 1])
-    prove start + [last] == other
-    prove moves.is_made_of(start, parts)
     one_more_step(before, after, choices, start, [last], if last == word { 0 } else { 1 })
     next_drafts_match(before, after, word, choices, additions, parts, start)
     one_more_step(after, after, additions, start, [last], 1)

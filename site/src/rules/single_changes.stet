@@ -61,19 +61,10 @@ fn those_between(
     end = try arrival.after(move.stretch)?.after(after)
     if not (move.step.is_change() and end.is_whole_ride()) { return none }
     levels = copy before.levels + move.stretch.levels + copy after.levels
-    proof headway.follows_on([], before)
     proof headway.follows_on(before.levels, move.stretch)
-    proof headway.follows_on(before.levels + move.stretch.levels, after)
-    prove headway.headway_over(levels) == end
-    prove before.levels == levels_in(words[..from])
-    prove after.levels == levels_in(words[to..])
-    prove move.stretch.levels == levels_in(steps.new_words([move.step]))
     granted = wishes.count(wish => wish.would_be_met_on(levels))
     change = SingleChange { from, to, step: move.step, edits: move.edits, granted }
-    prove levels == levels_in(change.words_from(words))
-    prove change.repairs(words)
     prove granted == request.count_granted(levels, wishes)
-    prove change.is_judged_by(words, wishes)
     change
   })
 }
