@@ -16,6 +16,23 @@ test "the nearest repair may take any number of changes" {
   expect nearest_to("you ".repeat(10)) == ("you{" bob".repeat(9)}", 9, 18)
 }
 
+// These are too far for the slow mechanic. The answers come from a separate, backward search.
+test "long phrases that need many changes get the nearest repair" {
+  (typed, repaired, changes, edits) = each(
+    ("i ".repeat(32), "so{" i".repeat(30)}", 2, 3),
+    ("up ".repeat(16), "zap{" up".repeat(9)}", 7, 14),
+    ("any ham toy lid hey paw woe off die axe", "zag lid he paw woe off die ace", 5, 10),
+    ("pulls weeps spicy slugs peppy sky", "yell weeps epic slugs peep ski", 4, 8),
+    (
+      "mug dry try toy his it ray hey oat air jig",
+      "zag arc arc to his it rag he oat air jig",
+      6,
+      9,
+    ),
+  )
+  expect nearest_to(typed) == (repaired, changes, edits)
+}
+
 fn found_for(typed: [Text], listed: [Text]) -> Found? {
   draft = try repair_of(typed, listed.map(word => Part(word)))
   Found { words: draft.words, changes: draft.changes, edits: draft.edits }
