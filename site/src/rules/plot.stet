@@ -69,6 +69,7 @@ pub fn Plot.ask_mechanic(edit self, asked: Request) {
 // Builds a row's repair, or with none, the text that was ridden. The car isn't sent.
 pub fn Plot.choose(edit self, row: Row?) {
   require if @visit is some(current) and row is some(wanted) { current.repairs.has(wanted) }
+  claim @trip is none or identical(self, old self)
   claim if old @visit is some(before) and before.chosen != row {
     @trip is none and @visit == Visit { ..before, chosen: row }
   }
