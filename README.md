@@ -141,6 +141,17 @@ phrase, in any call that returns. Most of the claims are in site/src/rules.
 - **The search for a passer-by's request ends,** and every passer-by and every dare asks for
   something (riders.stet). After 1,000 tries the search takes a fixed phrase. That this phrase and
   the regulars' get home is tested, and checked on every call.
+- **Every repair on offer gets home, and grants just as many wishes as it says,** by the same
+  meaning of each wish as above. Its steps lead from the phrase that was ridden to its own
+  (mechanic.stet). That its text is accepted as listed words is checked on every call. That the
+  wishes are those of the rider whose turn it is, and showing the rows, are only tested.
+- **After any stall a repair is offered, and no phrase that gets home is fewer changes away**
+  (mechanic.stet, nearest_proof.stet). **To get home** is empty for a ride that got home, and each
+  row of the other list takes one change and grants more than the ride did. The order of the rows,
+  the ties, and that the other list leaves out no better row are only tested.
+- **While the lists are open, the field has the marked row's phrase, or else the text that was
+  ridden,** and choosing a row never sends the car (plot.stet). The compiler checks that a ride is
+  only judged as the car moves, or is skipped to the end (app.stet).
 - **An answer is only saved for a rider whom it gets home and pleases,** and saving it leaves the
   other riders' answers alone (progress.stet). The compiler checks that nothing but judging a ride,
   changing the phrase, choosing a rider and the mute button writes to storage (app.stet). What each
@@ -161,6 +172,11 @@ phrase, in any call that returns. Most of the claims are in site/src/rules.
 - That a reload keeps the phrase, however it was made, and the rider, however they were chosen.
 - The regulars' wishes, the top speed, which letter stopped a car, and the advice.
 - That the track never wiggles between two letters, and that the car stays within its ends.
+- That the mechanic's lists have the right rows in the right order. They're compared with a slow
+  mechanic's, who makes every change in turn: up to three changes with eleven words, and one with
+  the whole list. When the lists close, the keyboard and their place on the screen are tested too.
+  Their speed was only measured by hand, in Chromium on a server. Ordinary phrases took under a
+  tenth of a second, and the slowest found, of 20 to 32 tiny words, about a third.
 - That Mute silences the page. A test hears each tone that's started through a stand-in for the
   speaker, and the compiler checks that no sound goes around it (app.stet, package.stet). No test
   hears the real one.
@@ -176,5 +192,8 @@ other files in site/src are views.
 
 The page uses Stet's look, icons, dialog, toasts, combobox and data_table. It leaves zoomable,
 because the camera frames and follows the ride by itself. It leaves tabs for the queue of riders,
-which has no end, and shortcuts and tooltips, because Enter is its only key and its only bare icons
-are the usual ones for sound, help and paging.
+which has no end, and shortcuts and tooltips, because Enter and Escape are its only keys and its
+only bare icons are the usual ones for sound, help and paging. The mechanic's rows are at most six
+plain buttons, with nothing to sort, so they leave data_table and list_keys. They leave diff_view
+because it finds changes of its own and mixes the old words in, where a row has to read as its
+repair.
