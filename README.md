@@ -11,6 +11,13 @@ one has only been tried in Chromium.
     stet test           # runs the tests, for which the page needs Chromium
     stet release        # writes the site to site/dist
 
+## An open question
+
+What should **To get home** offer for a single word that no added word gets home? 726 of the 5,857
+listed words that stall are like that, such as "happy", "pizza" and "vortex". Nearly all have a Y or
+a Z. Leaving out their swaps would leave them with no repair, and one must be offered after any
+stall. So they're still offered swaps, until the owner says otherwise.
+
 ## How to play
 
 - Type a phrase and press **Ride**. Start high, and make the second letter lower than the first.
@@ -83,6 +90,9 @@ And these say what's offered:
   replaced, and an added or removed word counts its length.
 - **To get home** is only shown after a stall. It has the three nearest repairs of one change, or as
   many as there are. If there are none, it has the nearest repair, however many changes that takes.
+- For a single word, **To get home** only has repairs that keep it and add a listed word, as in
+  "so dog", unless no added word gets it home. Words are counted as they are for a ride, so "Cat!"
+  is one and "hot-dog" is two. **To grant more wishes** may still swap a single word.
 - **To grant more wishes** has the three nearest of the one-change repairs that grant the most
   wishes, if that's more than the ride did. A stalled ride granted none.
 - Choosing a row puts its phrase in the field as if it were typed, so the ride's result goes. Only
