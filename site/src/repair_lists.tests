@@ -120,6 +120,32 @@ test "a row says which word has gone, and only the row that's chosen is marked" 
   expect tab.count(css(".to-grant-more [aria-pressed=true]")) == 1
 }
 
+test "the rows that get a single word home show what was added to it" {
+  tab = open_park()
+  ask_about(tab, "dog")
+  expect to_get_home(tab) == ["so dog", "to dog", "up dog"]
+  expect tab.texts(css(".to-get-home ins")) == ["so", "to", "up"]
+  expect tab.texts(css(".to-get-home .changes")) == ["“so” added", "“to” added", "“up” added"]
+  expect to_grant_more(tab) == ["ran dog", "shoe", "sip dog"]
+  expect counts(tab)
+    == List<Text>.filled(3, "Wishes: 0 of 1") + List<Text>.filled(3, "Wishes: 1 of 1")
+}
+
+test "a single word can be put back as it was typed, and its repair gets home" {
+  tab = open_park()
+  ask_about(tab, "Cat!")
+  expect to_get_home(tab) == ["we cat", "ye cat", "yo cat"]
+  choose(tab, "we cat")
+  expect tab.value("Your phrase") == "we cat"
+  tab.click("Put mine back")
+  expect tab.value("Your phrase") == "Cat!"
+  choose(tab, "we cat")
+  tab.click("Ride")
+  tab.click("Skip to the end")
+  expect headline(tab) == ["The car made it home!"]
+    and tab.texts(css(".tally")) == ["0 happy riders"]
+}
+
 test "a repair for a friend's dare pleases them once it's ridden, and isn't saved" {
   // This is "zebra".
   tab = open_park("/?dare=7a65627261&ride=maze")

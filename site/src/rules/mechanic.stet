@@ -125,6 +125,13 @@ fn nearest_home(typed: [Text], changes: [SingleChange], parts: [Part]) -> List<D
     }
   }
 
+  // A single word is kept if it can be. Nothing that's added gets "happy" home, and a stall is
+  // never left without a repair, so a word like that is still swapped.
+  if typed.size == 1 {
+    additions = changes.filter(change => change.step is :add(_))
+    if not additions.is_empty() { return single_changes.nearest(typed, additions) }
+  }
+
   if not changes.is_empty() { return single_changes.nearest(typed, changes) }
   [nearest.repair_of(typed, parts) else return []]
 }

@@ -96,10 +96,75 @@ test "a friend's dare is repaired like any request" {
   )
 }
 
+test "a single word is kept to get home, but may be swapped to grant more wishes" {
+  expect_lists(
+    regular("Pip"),
+    "dog",
+    [("so dog", 0), ("to dog", 0), ("up dog", 0)],
+    [("ran dog", 1), ("shoe", 1), ("sip dog", 1)],
+  )
+  expect_lists(
+    regular("Bramble"),
+    "hello",
+    [("so hello", 2), ("to hello", 1), ("up hello", 1)],
+    [("meal", 3), ("nail", 3), ("neck", 3)],
+  )
+  both: Rows = [("zag rainbow", 2), ("zap rainbow", 2), ("zen rainbow", 2)]
+  expect_lists(regular("Nan"), "rainbow", both, both)
+}
+
+test "a single word is kept for a friend's dare too, and the shortest added word is first" {
+  expect_lists(
+    riders.daring_friend("zebra") else panic("a zebra gets home"),
+    "love",
+    [("ye love", 2), ("yo love", 2), ("yak love", 3)],
+    [("yard", 4), ("zebra", 4)],
+  )
+}
+
+test "words are counted as they are for a ride" {
+  expect_lists(
+    regular("Pip"),
+    "Cat!",
+    [("we cat", 0), ("ye cat", 0), ("yo cat", 0)],
+    [("sand", 1), ("scare", 1), ("scarf", 1)],
+  )
+  expect_lists(
+    regular("Pip"),
+    "hot-dog",
+    [("rob dog", 0), ("rod dog", 0), ("shoe dog", 1)],
+    [("shoe dog", 1), ("shop dog", 1), ("volt dog", 1)],
+  )
+}
+
+test "a single word that got home only gets the repairs that grant more wishes" {
+  expect_lists(
+    regular("Nan"),
+    "tiger",
+    [],
+    [("tiger clap", 2), ("tiger dodo", 2), ("tiger flap", 2)],
+  )
+}
+
+test "if fewer than three added words get a single word home, no swap fills up the list" {
+  repairs = repairs_from(["a", "dab", "dog", "jig", "so"], ride_of("dog"), [])
+  expect rows_of(repairs).0 == [("so dog", 0)]
+}
+
+test "a single word that no added word gets home is still offered swaps" {
+  expect lists_for(regular("Pip"), "happy").0 == [("ha", 0), ("had", 0), ("ramp", 0)]
+  expect lists_for(regular("Pip"), "pizza").0 == [("idea", 0), ("panda", 1), ("pea", 0)]
+  expect lists_for(regular("Pip"), "vortex").0 == [("vote", 0), ("voted", 0), ("votes", 0)]
+}
+
 fn slow_lists(ridden: Ride, wishes: [Wish], listed: [Text]) -> (Rows, Rows) {
   typed = ridden.phrase.words
   singles = slow_mechanic.single_repairs(typed, listed).map(found => row_for(found.words, wishes))
-  var to_get_home = if ridden.is_home() { [] } else { singles[..min(singles.size, 3)].list() }
+
+  // One change only makes two words of a single word by adding to it.
+  built_on = singles.filter(row => typed.size == 1 and row.0.has(' '))
+  offered = if built_on.is_empty() { singles } else { built_on }
+  var to_get_home = if ridden.is_home() { [] } else { offered[..min(offered.size, 3)].list() }
   if not ridden.is_home() and singles.is_empty() {
     found = slow_mechanic.nearest_repair(typed, listed, most_changes: 3) else panic("too far")
     to_get_home.push(row_for(found.words, wishes))
@@ -123,7 +188,7 @@ test "the lists are the slow mechanic's, for any rider" (picks: [Pick; 3], numbe
 
 test "with the whole word list too, the lists are the slow mechanic's" {
   set_time_limit(2m)
-  ridden = ride_of(each("i i", "the old mill", "we we"))
+  ridden = ride_of(each("i i", "the old mill", "we we", "mill", "marshmallows"))
   asked = riders.rider_at(each(5, 9)).request
   expect rows_of(repairs_for(ridden, asked)) == slow_lists(ridden, asked.wishes, words.all)
 }
