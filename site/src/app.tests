@@ -89,6 +89,7 @@ test "the help opens and closes" {
   tab.click("How it works")
   expect tab.has_text(css("dialog"), "falls 10 levels or more")
   expect tab.has_text(css("dialog"), "ask the mechanic for the nearest repairs")
+  expect tab.has_text(css("dialog"), "To get a single word home, the mechanic keeps it")
   tab.click("Got it")
   expect tab.count(css("dialog")) == 0
 }

@@ -35,7 +35,7 @@ pub view HelpButton() {
         </dd>
         <dt>"The mechanic"</dt>
         <dd>
-          "If a ride stalls or misses a wish, ask the mechanic for the nearest repairs of your phrase, with words swapped, added or removed. Choose one to see its track, or put yours back. A repair only counts once you've ridden it."
+          "If a ride stalls or misses a wish, ask the mechanic for the nearest repairs of your phrase, with words swapped, added or removed. To get a single word home, the mechanic keeps it and adds another, as in “so dog”, and only swaps it if no added word will do. Choose a repair to see its track, or put yours back. It only counts once you've ridden it."
         </dd>
       </dl>
       <footer><button class="primary" on.click={@is_open = false}>"Got it"</button></footer>
