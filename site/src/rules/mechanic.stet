@@ -71,6 +71,8 @@ pub fn repairs_for(ridden: Ride, asked: Request) -> Repairs {
     }
   }
 
+  claim result.keep_single_word(ridden.phrase.words, words.all)
+
   // There's always some way home, since the rider's request came from one.
   prove steps.gets_home(asked.source.phrase.words)
   repairs_from(words.all, ridden, asked.wishes)
@@ -85,9 +87,25 @@ pub spec fn Repairs.are_for(self, ridden: Ride) -> Bool {
     }
 }
 
+// If one of these words can be added to a single word to get it home, every row there builds on it.
+spec fn Repairs.keep_single_word(self, typed: [Text], vocabulary: [Text]) -> Bool {
+  if typed.size == 1 and any added in vocabulary { gets_home_with(typed, added) } {
+    every repair in @to_get_home { builds_on(repair.draft, typed[0]) }
+  }
+}
+
+spec fn gets_home_with(typed: [Text], added: Text) -> Bool {
+  steps.gets_home([added] + typed) or steps.gets_home(typed + [added])
+}
+
+spec fn builds_on(draft: Draft, word: Text) -> Bool {
+  draft.words.size == 2 and draft.words.has(word)
+}
+
 fn repairs_from(vocabulary: [Text], ridden: Ride, wishes: [Wish]) -> Repairs {
   claim result.wishes == wishes and result.are_for(ridden)
   claim if ridden.is_home() { result.to_get_home.is_empty() }
+  claim result.keep_single_word(ridden.phrase.words, vocabulary)
   claim every other: List<Text> {
     if not ridden.is_home()
         and steps.gets_home(other)
@@ -105,6 +123,15 @@ fn repairs_from(vocabulary: [Text], ridden: Ride, wishes: [Wish]) -> Repairs {
   }
 
   changes = single_changes.all_for(typed, wishes, parts)
+  prove every added in vocabulary {
+    if gets_home_with(typed, added) {
+      any change in changes { change.step is :add(_) }
+    }
+  } by {
+    prove [added] + typed == typed[..0] + [added] + typed[0..]
+    prove typed + [added] == typed[..typed.size] + [added] + typed[typed.size..]
+  }
+
   to_get_home = if ridden.is_home() { [] } else { nearest_home(typed, changes, parts) }
   to_grant_more = nearest_best(typed, changes, granted_by(ridden, wishes))
   Repairs {
@@ -123,6 +150,10 @@ fn nearest_home(typed: [Text], changes: [SingleChange], parts: [Part]) -> List<D
       not result.is_empty()
         and every draft in result { draft.changes <= steps.changes_between(typed, other) }
     }
+  }
+
+  claim if typed.size == 1 and any change in changes { change.step is :add(_) } {
+    every draft in result { builds_on(draft, typed[0]) }
   }
 
   // A single word is kept if it can be. Nothing that's added gets "happy" home, and a stall is

@@ -30,6 +30,13 @@ pub spec fn SingleChange.words_from(self, words: [Text]) -> List<Text> {
 // Every change that gets the phrase home. Two of them may make the same phrase.
 pub fn all_for(words: [Text], wishes: [Wish], parts: [Part]) -> List<SingleChange> {
   claim every change in result { change.is_judged_by(words, wishes) }
+  claim every at in 0..=words.size {
+    every part in parts {
+      if steps.gets_home(words[..at] + [part.word] + words[at..]) {
+        any change in result { change.step == :add(part.word) }
+      }
+    }
+  }
 
   additions = moves.additions(parts)
   var found = List<SingleChange>()
@@ -53,6 +60,12 @@ fn those_between(
   proved require from <= to <= words.size
   proved require every move in choices { steps.old_words([move.step]) == words[from..to] }
   claim every change in result { change.is_judged_by(words, wishes) }
+  claim every move in choices {
+    if move.step.is_change()
+        and steps.gets_home(words[..from] + steps.new_words([move.step]) + words[to..]) {
+      any change in result { change.step == move.step }
+    }
+  }
 
   before = Stretch(letters.levels_of(words[..from].join(" ")))
   after = Stretch(letters.levels_of(words[to..].join(" ")))
