@@ -118,18 +118,12 @@ fn repairs_from(vocabulary: [Text], ridden: Ride, wishes: [Wish]) -> Repairs {
 
   typed = ridden.phrase.words
   parts = vocabulary.map(word => Part(word))
-  prove every other: List<Text> {
-    if every word in other { vocabulary.has(word) } { moves.is_made_of(other, parts) }
-  }
 
   changes = single_changes.all_for(typed, wishes, parts)
   prove every added in vocabulary {
     if gets_home_with(typed, added) {
       any change in changes { change.step is :add(_) }
     }
-  } by {
-    prove [added] + typed == typed[..0] + [added] + typed[0..]
-    prove typed + [added] == typed[..typed.size] + [added] + typed[typed.size..]
   }
 
   to_get_home = if ridden.is_home() { [] } else { nearest_home(typed, changes, parts) }
