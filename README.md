@@ -159,6 +159,9 @@ phrase, in any call that returns. Most of the claims are in site/src/rules.
   (mechanic.stet, nearest_proof.stet). **To get home** is empty for a ride that got home, and each
   row of the other list takes one change and grants more than the ride did. The order of the rows,
   the ties, and that the other list leaves out no better row are only tested.
+- **If adding any listed word gets a single word home, every row of To get home keeps that word**
+  and adds one other (mechanic.stet). That longer phrases and the other list may still swap a word
+  is only tested.
 - **While the lists are open, the field has the marked row's phrase, or else the text that was
   ridden,** and choosing a row never sends the car (plot.stet). The compiler checks that a ride is
   only judged as the car moves, or is skipped to the end (app.stet).
