@@ -103,73 +103,75 @@ And these say what's offered:
 
 ## What's proved
 
-The track and the car are worked out in whole numbers, at 32 points a letter. These hold for every
-phrase, in any call that returns. Most of the claims are in site/src/rules.
+These rules are proved for every phrase. Most of their claims are in site/src/rules. They all share
+two gaps:
+
+- The proofs cover what's worked out, and not the page around it. Passing on what you type, using
+  the rider whose turn it is, and all that's shown, painted or stored are only tested.
+- They say that an answer is right, and not that the page can't crash or hang before it has one.
+
+The ride:
 
 - **A ride has one height for each letter that was typed, in order,** from A at 0 to Z at 25, and
-  all its words are in the list (letters.stet, phrase.stet, words.stet). A phrase of 2 to 32 letters
-  is never refused if all its words are found there (plot.stet). Where one word ends and the next
-  begins is only tested, and so is that every listed word is found.
+  all its words are in the list. A phrase of 2 to 32 letters is never refused if its words are found
+  there (letters.stet, phrase.stet, words.stet, plot.stet). Splitting it into words is only tested,
+  and so is that every listed word is found.
 - **The track passes through every letter's height in order,** and between two letters it's never
   above the higher or below the lower (track.stet).
-- **The track that's laid out for drawing is the one that's ridden,** at each of its points, for the
-  stage and for the picture (layout.stet, plot.stet). Handing that layout to the canvas, joining up
-  its points and painting them is only tested.
-- **The car never gains energy after its release.** It starts from rest at the first letter, has
-  less energy at each point than at the one before, is never higher than that energy could lift it,
-  and ends at rest (run.stet).
-- **The car on screen follows that run.** Its waypoints, two to a point, are on the rail, and none
-  has more energy than the one before. After its release it's always between two neighboring
-  waypoints, or at the last. Its energy is between theirs, and is its height plus the spare energy
-  that the speedometer goes by, to within a billionth of a level (waypoints.stet, playback.stet).
-  It stays within that stretch because the code holds it there, so a slip in the timing wouldn't be
-  caught by a proof or a check. How fast it moves across the screen, and that its energy doesn't
-  rise within a stretch, are only tested.
-- **The car gets home just when every later letter is below its reach,** so nothing between the
-  letters can stop it (run.stet).
-- **A word is judged to fit just when the car would clear every letter up to its end,** and the
-  phrase has room for it. It's judged to stall earlier just when the letters before it stall the
-  car, and no suggestion is passed as fitting unless the car would get to its end
-  (suggestions.stet). Which words are picked, finding the one at the caret, showing the marks and
+- **The track that's laid out for drawing is the one that's ridden,** on the stage and in the
+  picture, at each of its 32 points a letter (layout.stet, plot.stet).
+- **The car never gains energy after its release.** It starts from rest at the first letter, loses
+  energy at every point, is never higher than its energy could lift it, and ends at rest (run.stet).
+- **The car on screen follows that run.** After its release it stays on the rail, it has no more
+  energy at each half point than at the one before, and its height and the speedometer's speed add
+  up to that energy (waypoints.stet, playback.stet). Its timing is only tested: the haul, the pause,
+  how fast it crosses the screen, and that it gains no energy between two half points.
+- **The car gets home if every later letter is below its reach, and stalls otherwise,** so nothing
+  between the letters can stop it (run.stet).
+- **A word is only judged to fit if the car would clear every letter up to its end,** and the phrase
+  has room for it. Any such word fits. It "stalls earlier" if the letters before it stall the car,
+  and only then (suggestions.stet). Finding the word at the caret, picking the suggestions and
   narrowing the word list are only tested.
 - **Drops are counted from the letters' whole-number heights.** Each is a whole unbroken fall with
-  the right depth, none is listed twice, and none is missed. The rider, the note under the phrase
-  and the tags on the track all get the number that fall 10 levels or more, and each of those has
-  one tag, with its depth (drops.stet, layout.stet). Showing the note and placing the tags is only
-  tested.
+  the right depth, none is counted twice, and none is missed. The rider and the note under the
+  phrase both count those of 10 levels or more, and a tag with its depth is made for each
+  (drops.stet, layout.stet). The tags aren't drawn when the track is squeezed, as it is on a phone
+  for nine letters or more.
 - **Every picture is told to write its phrase and the line about its ride,** whether or not the car
-  got home (drawing/postcard.stet). What that line says, and that their ink is on the card, are only
-  tested.
-- **A rider is pleased by just those rides that get home and grant all their wishes.** What each
-  wish means is written out apart from the code, from the letters' heights alone (request.stet).
-  That covers the rounded speeds at the finish and over the hilltops (ride.stet). The wording of a
-  wish is only tested.
+  got home (drawing/postcard.stet). What that line says is only tested.
+
+The riders:
+
+- **A rider is pleased by every ride that gets home and grants all their wishes, and by no other.**
+  That includes the rounded speeds at the finish and over the hilltops (request.stet, ride.stet).
+  That a wish's wording matches what's judged is only tested.
 - **Each request comes from a phrase that has completed the ride,** and that phrase meets all of its
   wishes. This is checked on every call that makes a request, a friend's dare included, and the
-  proof is that there's no other way to make one (request.stet). A dare's comes from the letters in
-  its link, once they've been decoded (riders.stet).
-- **The search for a passer-by's request ends,** and every passer-by and every dare asks for
-  something (riders.stet). After 1,000 tries the search takes a fixed phrase. That this phrase and
-  the regulars' get home is tested, and checked on every call.
-- **Every repair on offer gets home, and grants just as many wishes as it says,** by the same
-  meaning of each wish as above. Its steps lead from the phrase that was ridden to its own
-  (mechanic.stet). That its text is accepted as listed words is checked on every call. That the
-  wishes are those of the rider whose turn it is, and showing the rows, are only tested.
-- **After any stall a repair is offered, and no phrase that gets home is fewer changes away**
-  (mechanic.stet, nearest_proof.stet). **To get home** is empty for a ride that got home, and each
-  row of the other list takes one change and grants more than the ride did. The order of the rows,
-  the ties, and that the other list leaves out no better row are only tested.
+  proof is that there's no other way to make one (request.stet, riders.stet). Reading the phrase out
+  of a dare's link is only tested.
+- **Every passer-by and every dare asks for something,** and the search for a passer-by's request
+  ends (riders.stet). After 1,000 tries it takes a fixed phrase. That this phrase and the regulars'
+  get home is tested, and checked on every call.
+- **An answer is only added for a rider whom it gets home and pleases,** and adding it leaves the
+  other riders' answers alone (progress.stet). Only a ride, a change of phrase, a choice of rider or
+  the mute button can save anything (app.stet). What's loaded isn't covered: an answer that was
+  edited by hand is believed, and if one can't be read, the page starts with none.
+
+The mechanic:
+
+- **Every repair on offer gets home, and grants just as many wishes as it says.** Its changes lead
+  from the phrase that was ridden to its own (mechanic.stet). That its words are all listed is
+  checked on every call.
+- **After any stall a repair is offered, and no phrase that gets home is fewer changes away.** A
+  ride that got home has no **To get home**. Each row of **To grant more wishes** takes one change,
+  and grants more than the ride did (mechanic.stet, nearest_proof.stet). How many rows there are,
+  their order, and that they have the fewest letter edits or the most wishes are only tested.
 - **If adding any listed word gets a single word home, every row of To get home keeps that word**
   and adds one other (mechanic.stet). That longer phrases and the other list may still swap a word
   is only tested.
 - **While the lists are open, the field has the marked row's phrase, or else the text that was
-  ridden,** and choosing a row never sends the car (plot.stet). The compiler checks that a ride is
-  only judged as the car moves, or is skipped to the end (app.stet).
-- **An answer is only saved for a rider whom it gets home and pleases,** and saving it leaves the
-  other riders' answers alone (progress.stet). The compiler checks that nothing but judging a ride,
-  changing the phrase, choosing a rider and the mute button writes to storage (app.stet). What each
-  of them writes is only tested. Answers aren't ridden again as they're loaded, so one that was
-  edited by hand is believed.
+  ridden.** Choosing a row never sends the car, and a ride is only judged as the car moves or is
+  skipped to the end (plot.stet, app.stet). When the lists close is only tested.
 
 ## What's only tested
 
