@@ -62,3 +62,50 @@ Each of these looks deliberate, and could still hurt a player.
   doesn't restore it. A second answer for a rider replaces the first.
 - **Single quotation marks make a phrase unrideable.** `'wild horses'` is refused with "“'wild”
   isn't in the word list.", though double ones are ignored.
+
+## 2027-01-09, a second review, of 5a0d860
+
+The code is as it was for the review above, so its three bugs are still open. I played the release
+build in Chromium, and looked where that review didn't.
+
+- I tried the word list's search, sorting, narrowing and keys, touch, composed typing as on a
+  phone's keyboard, pasted spaces and dashes, double clicks, windows from 320 pixels wide to a phone
+  on its side, a refused clipboard, the real sound output, and pictures of the oddest rides.
+- I made about 2,400 random clicks, keys and reloads. There was no error. The track's letters, the
+  verdict, the picture's rider, the marked repair and the count of happy riders kept in step, and
+  every reload kept the phrase and the rider.
+- I rolled back about 20,000 stalled rides in a copy of the rules, and not in the page. No car was
+  left on a slope steeper than 2 degrees, and the longest took about 24 seconds to settle.
+
+I found one small bug. Nothing was lost, and no ride was misjudged.
+
+### Bugs
+
+1. **If the browser won't copy a dare, its link runs off the screen, and so does the button that
+   closes the notice.**
+   - Input: deny the page the clipboard. Ride "young pirates sail far from home", and press **Dare a
+     friend**, in a window 390 or 1,280 pixels wide.
+   - Right answer: the whole link in view, in a notice that can be closed. The notice says "so here
+     it is", and it's the only way left to get the link.
+   - What it did: the text ran 260 pixels past the phone's edge and 222 past the desktop's, and the
+     notice doesn't scroll. Its × was beyond that. It doesn't time out, a swipe didn't remove it on
+     the phone, and Escape didn't on the desktop, where it covered the faces of riders 4 to 12. Tab
+     does reach the unseen ×, and a triple click selects all the text. "yellow banana boat" is long
+     enough to lose the × at both widths. "wild horses" is fine, and so is **Copy link**.
+
+### For the owner to decide
+
+- **A dare's link that's cut short can become another dare, with no notice.** The link for "wild
+  goose chases" is `/?dare=77696c6420676f6f736520636861736573`. Without its last two digits, the
+  friend asks for a drop of 16 levels in place of a gentle finish. It happens whenever what's left
+  is a phrase that gets home.
+- **Ride doesn't bring the track into view.** On a phone on its side, 844 by 340, scroll down to
+  **Rebuild**, press it, and press **Ride**. The car runs above the top of the window.
+- **Mute doesn't stop the closing tune.** Ride "wax", and press Mute as the car stalls. All four
+  notes still begin after that, and sound for over a second.
+- **The narrowed word list can be empty without saying why.** With 32 letters that get home, or with
+  just "a", it says "Pick from 0 words" and "Nothing here yet". It only explains after a stall. With
+  an empty field, its first offer is "a", though no ride that starts there gets home.
+- **Some punctuation is refused.** "wild & horses" gets "“&” isn't in the word list." A pasted
+  typographic or non-breaking hyphen (U+2010, U+2011) makes "wild-horses" one unlisted word, though
+  it looks just like the plain hyphen that's ignored.
