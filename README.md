@@ -11,13 +11,6 @@ one has only been tried in Chromium.
     stet test           # runs the tests, for which the page needs Chromium
     stet release        # writes the site to site/dist
 
-## An open question
-
-What should **To get home** offer for a single word that no added word gets home? 726 of the 5,857
-listed words that stall are like that, such as "happy", "pizza" and "vortex". Nearly all have a Y or
-a Z. Leaving out their swaps would leave them with no repair, and one must be offered after any
-stall. So they're still offered swaps, until the owner says otherwise.
-
 ## How to play
 
 - Type a phrase and press **Ride**. Start high, and make the second letter lower than the first.
@@ -37,8 +30,9 @@ stall. So they're still offered swaps, until the owner says otherwise.
 
 The brief leaves these open, so they were decided here or by a later ticket.
 
-- A phrase has 2 to 32 letters. Case, spaces and common punctuation make no difference. An
-  apostrophe or a single quotation mark counts as part of its word, and no listed word has one.
+- A phrase has 2 to 32 letters. Case, spaces and the punctuation that's listed under Limits make no
+  difference. An apostrophe or a single quotation mark counts as part of its word, and no listed
+  word has one.
 - Friction takes one level from the car's reach for every four letters. The car only gets over a
   letter that's below its reach, so a tie is a stall.
 - Home is a platform just past the last letter, at its height. Brakes stop the car there. They also
@@ -91,8 +85,9 @@ And these say what's offered:
 - **To get home** is only shown after a stall. It has the three nearest repairs of one change, or as
   many as there are. If there are none, it has the nearest repair, however many changes that takes.
 - For a single word, **To get home** only has repairs that keep it and add a listed word, as in
-  "so dog", unless no added word gets it home. Words are counted as they are for a ride, so "Cat!"
-  is one and "hot-dog" is two. **To grant more wishes** may still swap a single word.
+  "so dog". One that no added word gets home, such as "happy", keeps its swaps. Words are counted as
+  they are for a ride, so "Cat!" is one and "hot-dog" is two. **To grant more wishes** may still
+  swap a single word.
 - **To grant more wishes** has the three nearest of the one-change repairs that grant the most
   wishes, if that's more than the ride did. A stalled ride granted none.
 - Choosing a row puts its phrase in the field as if it were typed, so the ride's result goes. Only
@@ -100,6 +95,14 @@ And these say what's offered:
   ridden text exactly, but not its result.
 - The lists stay until the player closes them, rides, changes the phrase in another way, changes
   rider or reloads. The face of the rider whose turn it is changes nothing, so it leaves them open.
+
+## Limits
+
+- **Mute** lets a closing tune finish, if it has already begun.
+- A dare's link that's cut short can read as another dare, with no notice. That happens when what's
+  left is a phrase that gets home.
+- Only this punctuation is ignored: `, . ! ? ; : … - – — / " “ ” ( ) [ ]`. Any other sign, such as
+  "&" or a typographic hyphen, counts as a word or a part of one, so the phrase is refused.
 
 ## What's proved
 
