@@ -1,3 +1,4 @@
+import random
 import test_tabs { BrowserTab, css }
 import ./visitor { open_park }
 
@@ -33,4 +34,74 @@ test "the suggestions keep up with the keys that move the caret" {
   tab.press("home")
   expect offered(tab).has("wild") and offered(tab).all(word => word.starts_with("wild"))
   expect tab.value(field) == "wild goose chase"
+}
+
+const caret_keys: List<Text> = [
+  "left", "right", "ctrl+left", "home", "end", "up", "down", "down",
+  "shift+left", "ctrl+shift+left", "shift+home",
+]
+
+type Move = key(Text) | click(F64) | drag(F64, F64)
+
+// The accents make the page's count of bytes differ from the browser's count of characters.
+const wandered: Text = "été we goos zebr ch"
+
+fn wander(tab: BrowserTab, moves: [Move]) {
+  tab.type(field, "")
+  tab.paste(field, wandered)
+  for move in moves {
+    match move {
+      :key(key) => tab.press(key)
+      :click(x) => click_at(tab, x)
+      :drag(from, to) => {
+        tab.point_at(field, from, 25.0)
+        tab.pointer_down()
+        tab.point_at(field, to, 25.0)
+        tab.pointer_up()
+      }
+    }
+  }
+}
+
+// Cuts the text on both sides of the words that the caret or the selection touches. A typed sign
+// shows where the browser has it, whatever the page believes.
+fn around_caret(tab: BrowserTab) -> (Text, Text, Text) {
+  tab.press("#")
+  (before, rest) = tab.value(field).cut('#')
+  after = rest else panic("the sign was typed")
+  start = before.find_last(' ').map(space => space + 1) else 0
+  end = wandered.size - after.size + (after.find(' ') else after.size)
+  (wandered[..start], wandered[start..end], wandered[end..])
+}
+
+test "however the caret moves, only the word that it's at is offered for, or changed" {
+  set_time_limit(4m)
+  tab = open_park()
+  var rng = random.new(each(1, 2, 3)), picks = 0
+  for _ in 0..10 {
+    moves = List<Move>.filled_by(4, _ => match rng.below(6) {
+      0 => :click(20.0 + rng.float() * 300.0)
+      1 => :drag(20.0 + rng.float() * 300.0, 20.0 + rng.float() * 300.0)
+      else => :key(caret_keys[rng.below(caret_keys.size)])
+    })
+
+    wander(tab, moves)
+    (before, word, after) = around_caret(tab)
+    wander(tab, moves)
+    expect offered(tab).all(offer => offer.starts_with(word))
+
+    first = offered(tab).first() else continue
+    highlighted = tab.texts(css("[aria-selected=true] .suggestion span")).first()
+    if highlighted is none {
+      tab.click(css(".suggestion span", text: first))
+    } else {
+      tab.press("enter")
+    }
+
+    expect tab.value(field)
+      == "{before}{highlighted else first}{if after == "" { " " } else { after }}"
+    picks += 1
+  }
+
+  expect picks >= 3
 }
