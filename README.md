@@ -48,6 +48,8 @@ The brief leaves these open, so they were decided here or by a later ticket.
   to the end of that word. It's never blamed for a stall that comes after it. After a stall no new
   word is offered, the ways to finish one are marked "stalls earlier", and the narrowed word list is
   empty and says why.
+- Picking a suggestion only ever changes the word that the caret is at. An open list follows the
+  caret, however it's moved, and nothing is offered while a selection spans more than one word.
 - Every picture bears its phrase and a line about its ride. Its close-up is on the card below the
   ride, so it never covers the track, a letter, a station or its sign.
 
@@ -188,6 +190,8 @@ The mechanic:
   and can be rebuilt, and that a ride for a friend's dare isn't saved. That damaged answers get
   their notice, and are set aside, and that odd or enormous answers don't break the page.
 - That a reload keeps the phrase, however it was made, and the rider, however they were chosen.
+- That the suggestions follow the caret, and that a pick changes only its word, after keys, clicks
+  and drags that are drawn at random.
 - The regulars' wishes, the top speed, which letter stopped a car, and the advice.
 - That the track never wiggles between two letters, and that the car stays within its ends.
 - That the mechanic's lists have the right rows in the right order. They're compared with a slow

@@ -1,28 +1,38 @@
 // The field that the phrase is typed in, with suggestions under it.
+import browser
 import widgets/combobox
 import ./park
 import ./rules/suggestions { Suggestion }
 import ./word_shape { WordShape }
 
 pub view PhraseField() {
-  var caret = 0
+  // Its start and end, in bytes. They're the same for a plain caret.
+  var selection = (0, 0)
 
-  live spot = suggestions.spot_at(park.text, @caret)
-  live offered = suggestions.suggestions_for(@spot)
+  live spot = suggestions.spot_at(park.text, @selection.1)
+  live spans_words = @selection.0 < @spot.before.size
+  live offered = if @spans_words { [] } else { suggestions.suggestions_for(@spot) }
   live list = combobox.choices(@offered, on.pick: pick(value.word))
 
   fn pick(word: Str) {
     (start, rest) = @spot.complete(word)
     park.set_text(start + rest)
-    @caret = start.size
+    @selection = (start.size, start.size)
     Window.place_caret("phrase", start)
   }
 
-  fn follow_caret(selection: (Int, Int)?) { @caret = selection?.1 else park.text.size }
+  fn follow_caret(reported: (Int, Int)?) {
+    @selection = reported else (park.text.size, park.text.size)
+  }
+
+  // The browser tells of every move, whether by a key, a pointer or a finger.
+  fn watch_caret(field: HTMLInputElement) {
+    document.on_selectionchange(_ => follow_caret(selection_in(field)))
+  }
 
   fn press(key: KeyEvent) {
-    // While a suggestion is highlighted, Enter has to pick that one.
-    if @list.active is none { follow_caret(key.selection) }
+    // A key can come before the news of the move that the last one made.
+    follow_caret(key.selection)
     if not @list.press(key) and key.key == "Enter" { @list.close() }
   }
 
@@ -42,6 +52,7 @@ pub view PhraseField() {
       autocapitalize="none"
       spellcheck="false"
       value={park.text}
+      on.mount={watch_caret(element)}
       on.input={
         park.set_text(value)
         follow_caret(event.selection)
@@ -54,6 +65,13 @@ pub view PhraseField() {
       view row(suggestion) { <SuggestionRow suggestion={suggestion}/> }
     </combobox.Listbox>
   </div>
+}
+
+// The browser counts in UTF-16 units.
+fn selection_in(field: HTMLInputElement) -> (Int, Int)? {
+  before = String.slice(field.value, 0, try field.selection_start)
+  through = String.slice(field.value, 0, try field.selection_end)
+  (before.size, through.size)
 }
 
 view SuggestionRow(suggestion: Suggestion) {
