@@ -194,6 +194,19 @@ test "closing the lists leaves the field alone" {
   expect not is_open(tab) and tab.value("Your phrase") == "made" and tab.is_focused("Ride")
 }
 
+test "undo leaves a repair and the lists as they are, so the player's text can be put back" {
+  set_time_limit(2m)
+  tab = open_park()
+  ask_about(tab, "Fish and chips!")
+  choose(tab, "wish and chips")
+  if each(false, true) { tab.click("Your phrase") }
+  tab.press("ctrl+z")
+  expect tab.value("Your phrase") == "wish and chips" and marked(tab) == ["wish and chips"]
+  tab.click("Put mine back")
+  expect tab.value("Your phrase") == "Fish and chips!"
+  expect tab.texts(css(".tally")) == ["0 happy riders"]
+}
+
 test "the lists work by keyboard" {
   tab = open_park()
   ride_to_the_end(tab, "Fish, and CHIPS!")
