@@ -105,3 +105,67 @@ test "however the caret moves, only the word that it's at is offered for, or cha
 
   expect picks >= 3
 }
+
+// The ways in which the page, and not the keyboard, changes the text in the field.
+type Rewrite = repair | putting_back | rebuilding | word_list | suggestion
+
+fn rewrite(tab: BrowserTab, way: Rewrite) {
+  match way {
+    :repair | :putting_back => {
+      ride_and_ask(tab)
+      tab.click(css(".repaired", text: "wish and chip"))
+      if way == :putting_back { tab.click("Put mine back") }
+    }
+    :rebuilding => {
+      tab.store(:local, "alphabet-coaster", `{"answers":[[0,"maze"]]}`)
+      tab.click("Rebuild “maze”")
+    }
+    :word_list => {
+      tab.click("Word list")
+      tab.click("Add aboard")
+    }
+    :suggestion => tab.click(css(".suggestion span", text: "chips"))
+  }
+}
+
+fn ride_and_ask(tab: BrowserTab) {
+  for button in ["Ride", "Skip to the end", "Ask the mechanic"] { tab.click(button) }
+}
+
+fn expect_undo_and_redo_to_change_nothing(tab: BrowserTab) {
+  before = tab.screen()
+  for key in ["ctrl+z", "ctrl+z", "ctrl+z", "ctrl+shift+z", "ctrl+shift+z"] {
+    tab.press(key)
+    expect tab.screen() == before
+  }
+}
+
+test "however the page rewrote the field, undo changes nothing but what's typed after that" {
+  set_time_limit(4m)
+  tab = open_park()
+  tab.type(field, "Fish and chip")
+
+  // Undoing this cut would put its text back, beside whatever the field has by then.
+  for key in ["ctrl+a", "ctrl+x", "ctrl+v"] { tab.press(key) }
+  rewrite(tab, each(Rewrite.all))
+  rewritten = tab.value(field)
+  expect_undo_and_redo_to_change_nothing(tab)
+  ride_and_ask(tab)
+  tab.click(field)
+  expect_undo_and_redo_to_change_nothing(tab)
+
+  for key in ["end", "s", "ctrl+z"] { tab.press(key) }
+  expect tab.value(field) == rewritten
+  tab.press("ctrl+shift+z")
+  expect tab.value(field) == "{rewritten}s"
+}
+
+test "the player's typing can still be undone after a ride, if the page hasn't rewritten it" {
+  tab = open_park()
+  tab.type(field, "Fish and chips")
+  tab.press("backspace")
+  ride_and_ask(tab)
+  tab.click("Put mine back")
+  tab.press_in(field, "ctrl+z")
+  expect tab.value(field) == "Fish and chips" and tab.count(css("#repairs")) == 0
+}
