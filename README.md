@@ -95,6 +95,9 @@ And these say what's offered:
 - Choosing a row puts its phrase in the field as if it were typed, so the ride's result goes. Only
   that row is marked, even if the other list has the same phrase. **Put mine back** restores the
   ridden text exactly, but not its result.
+- While a repair is in the field, undo changes nothing and leaves the lists open, so **Put mine
+  back** is the way back. Undo is for the player's own typing, and it also does nothing just after
+  **Put mine back**, **Rebuild**, the word list or a suggestion has changed the field.
 - The lists stay until the player closes them, rides, changes the phrase in another way, changes
   rider or reloads. The face of the rider whose turn it is changes nothing, so it leaves them open.
 
@@ -192,6 +195,7 @@ The mechanic:
 - That a reload keeps the phrase, however it was made, and the rider, however they were chosen.
 - That the suggestions follow the caret, and that a pick changes only its word, after keys, clicks
   and drags that are drawn at random.
+- That undo and redo change nothing after the page has rewritten the field, in any of its five ways.
 - The regulars' wishes, the top speed, which letter stopped a car, and the advice.
 - That the track never wiggles between two letters, and that the car stays within its ends.
 - That the mechanic's lists have the right rows in the right order. They're compared with a slow

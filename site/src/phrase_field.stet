@@ -9,14 +9,41 @@ pub view PhraseField() {
   // Its start and end, in bytes. They're the same for a plain caret.
   var selection = (0, 0)
 
+  // The text that was last typed or picked here, and how often the page has put in another.
+  var known_text = park.text
+  var rewrites = 0
+  var has_just_picked = false
+
   live spot = suggestions.spot_at(park.text, @selection.1)
   live spans_words = @selection.0 < @spot.before.size
   live offered = if @spans_words { [] } else { suggestions.suggestions_for(@spot) }
   live list = combobox.choices(@offered, on.pick: pick(value.word))
 
+  // The browser would replay its undo steps on text that they weren't made for. A new field has
+  // none.
+  task drop_undo_steps {
+    restart on park.text
+
+    if park.text != @known_text { @rewrites += 1 }
+    @known_text = park.text
+  }
+
+  // A pick keeps its field, so that a phone's keyboard stays up, and undo is refused instead.
+  fn refuse_stale_undo(change: TextEvent) {
+    if @has_just_picked and change.input_type is "historyUndo" | "historyRedo" {
+      change.prevent_default()
+    }
+  }
+
+  fn set_text(text: Str) {
+    @known_text = text
+    park.set_text(text)
+  }
+
   fn pick(word: Str) {
     (start, rest) = @spot.complete(word)
-    park.set_text(start + rest)
+    if start + rest != park.text { @has_just_picked = true }
+    set_text(start + rest)
     @selection = (start.size, start.size)
     Window.place_caret("phrase", start)
   }
@@ -39,6 +66,7 @@ pub view PhraseField() {
   <div>
     <input
       id="phrase"
+      key={@rewrites}
       role="combobox"
       aria-label="Your phrase"
       aria-describedby="phrase-note"
@@ -53,8 +81,10 @@ pub view PhraseField() {
       spellcheck="false"
       value={park.text}
       on.mount={watch_caret(element)}
+      on.beforeinput={refuse_stale_undo(event)}
       on.input={
-        park.set_text(value)
+        @has_just_picked = false
+        set_text(value)
         follow_caret(event.selection)
         @list.start_over()
       }
