@@ -75,6 +75,43 @@ test "a reload keeps the rider and the phrase, however the one was chosen and th
   }
 }
 
+fn on_show(tab: BrowserTab) -> (Text, Text) { (name(tab), tab.value("Your phrase")) }
+
+test "Back and Forward show each page's own rider and phrase, and a reload keeps them" {
+  set_time_limit(120s)
+  tab = open_park()
+  tab.click("Rider 7")
+  tab.type("Your phrase", "weird robot dance")
+  tab.visit(each("/?ride=zebra", dare))
+  tab.type("Your phrase", "yard")
+  tab.click("Rider 3")
+  tab.back()
+  goes_forward = each(false, true)
+  if goes_forward { tab.forward() }
+  expected: (Text, Text) = if goes_forward { ("Nan", "yard") } else { ("Vix", "weird robot dance") }
+  expect on_show(tab) == expected
+  tab.reload()
+  expect on_show(tab) == expected
+}
+
+// A test's Back always loads the page afresh, so this acts out a return from the browser's cache.
+test "a page that comes back from the browser's cache keeps what it shows through a reload" {
+  set_time_limit(120s)
+  tab = open_park()
+  if each(false, true) {
+    tab.click("Rider 7")
+    tab.type("Your phrase", "weird robot dance")
+  }
+
+  shown = on_show(tab)
+  tab.store(:session, "alphabet-coaster-phrase", `"yard"`, is_heard: false)
+  tab.store(:session, "alphabet-coaster-rider", "2", is_heard: false)
+  tab.fire_event(css("html"), "pageshow")
+  expect on_show(tab) == shown
+  tab.reload()
+  expect on_show(tab) == shown
+}
+
 test "a link with both a dare and a phrase keeps its friend through typing and a reload" {
   tab = open_park("{dare}&ride=the-moon")
   tab.type("Your phrase", "we")
