@@ -1,5 +1,6 @@
 // What a tab knows of the queue when it loads.
 import json
+import random
 import test_tabs { BrowserTab, css, wait }
 import ./visitor { open_park, ride_to_the_end }
 
@@ -110,6 +111,50 @@ test "a page that comes back from the browser's cache keeps what it shows throug
   expect on_show(tab) == shown
   tab.reload()
   expect on_show(tab) == shown
+}
+
+type Step = typing | choosing | link | back | forward | reload
+
+test "wherever a tab goes in its history, a page shows what it last did, and a reload keeps that" {
+  set_time_limit(4m)
+  tab = open_park()
+  var rng = random.new(each(1, 2, 3))
+
+  // What each page in the history last showed.
+  var pages: List<(Text, Text)> = [on_show(tab)]
+  var here = 0, returns = 0
+  for turn in 0..24 {
+    step = Step.all[rng.below(Step.all.size)]
+    match step {
+      :typing => tab.type("Your phrase", "we {turn}")
+      :choosing => tab.click("Rider {rng.below(12) + 1}")
+      :link => {
+        // The turn sets it apart from the present address, which it would otherwise replace.
+        query = rng.sample(["ride=zebra", "dare=7a65627261", "plain"], 1)[0]
+        tab.visit("/?{query}&turn={turn}")
+        here += 1
+        pages.truncate(here)
+        pages.push(on_show(tab))
+      }
+      :back => {
+        if here == 0 { continue }
+        tab.back()
+        here -= 1
+        returns += 1
+      }
+      :forward => {
+        if here == pages.size - 1 { continue }
+        tab.forward()
+        here += 1
+      }
+      :reload => tab.reload()
+    }
+
+    if step is :typing | :choosing { pages[here] = on_show(tab) }
+    expect on_show(tab) == pages[here]
+  }
+
+  expect returns > 0
 }
 
 test "a link with both a dare and a phrase keeps its friend through typing and a reload" {
