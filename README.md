@@ -59,6 +59,8 @@ The brief leaves these open, so they were decided here or by a later ticket.
   another's. A face, an arrow and **Next rider** all make a choice, even the face of the rider whose
   turn it is. A tab with no choice, or an unreadable one, starts at the first waiting rider. Hints
   start over.
+- Back and Forward show the phrase and the chosen rider that each page last had, and a reload keeps
+  those. A link that's opened in the tab starts from those of the page that was last on show.
 - A dare's link puts the friend first, until the player chooses another rider. That takes the dare
   out of the address. After a dare, **Next rider** goes on from the rider who was chosen before it.
 - Each rider has one saved answer, the latest, and a dare's isn't kept.
@@ -161,9 +163,10 @@ The riders:
   ends (riders.stet). After 1,000 tries it takes a fixed phrase. That this phrase and the regulars'
   get home is tested, and checked on every call.
 - **An answer is only added for a rider whom it gets home and pleases,** and adding it leaves the
-  other riders' answers alone (progress.stet). Only a ride, a change of phrase, a choice of rider or
-  the mute button can save anything (app.stet). What's loaded isn't covered: an answer that was
-  edited by hand is believed, and if one can't be read, the page starts with none.
+  other riders' answers alone (progress.stet). Only a ride, a change of phrase, a choice of rider,
+  the mute button or the page's coming on show can save anything (app.stet). What's loaded isn't
+  covered: an answer that was edited by hand is believed, and if one can't be read, the page starts
+  with none.
 
 The mechanic:
 
@@ -192,7 +195,9 @@ The mechanic:
 - That the page adds an answer to those it has, for the rider whose turn it is, that it's read back
   and can be rebuilt, and that a ride for a friend's dare isn't saved. That damaged answers get
   their notice, and are set aside, and that odd or enormous answers don't break the page.
-- That a reload keeps the phrase, however it was made, and the rider, however they were chosen.
+- That a reload keeps the phrase, however it was made, and the rider, however they were chosen,
+  also after Back and Forward. A return from the browser's cache is acted out in a test, and the real
+  one was only tried by hand.
 - That the suggestions follow the caret, and that a pick changes only its word, after keys, clicks
   and drags that are drawn at random.
 - That undo and redo change nothing after the page has rewritten the field, in any of its five ways.
@@ -213,8 +218,8 @@ The mechanic:
 ## The code
 
 site/src/rules has the rules, with no page in them, and site/src/drawing paints the canvas.
-park.stet, queue.stet and address.stet hold the state, speaker.stet has the browser's audio, and the
-other files in site/src are views.
+park.stet, queue.stet, tab_memory.stet and address.stet hold the state, speaker.stet has the
+browser's audio, and the other files in site/src are views.
 
 The page uses Stet's look, icons, dialog, toasts, combobox and data_table. It leaves zoomable,
 because the camera frames and follows the ride by itself. It leaves tabs for the queue of riders,

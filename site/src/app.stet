@@ -9,11 +9,18 @@ import ./rider_card { RiderCard }
 import ./sound { SoundButton }
 import ./speaker { BrowserSpeaker, Speaker }
 import ./stage { Stage }
+import ./tab_memory
 
 with Speaker = BrowserSpeaker {}
 
 // Nothing is saved but a judged ride, the phrase in the field and the choices of rider and sound.
-claim never uses Storage.set except [queue.judge, park.remember_text, queue.call, sound.SoundButton]
+claim never uses Storage.set except [
+  queue.judge,
+  park.remember_text,
+  queue.call,
+  tab_memory.save_when_shown,
+  sound.SoundButton,
+]
 
 // Only the car's progress along a trip gets a ride judged, so asking and choosing never do.
 claim never uses queue.judge except [park.keep_time, park.skip_to_end]

@@ -1,6 +1,5 @@
 // The page's state: the phrase that's being built, and the car's trip along it.
 import router
-import storage
 import ./address
 import ./queue
 import ./rules/mechanic { Row }
@@ -10,18 +9,13 @@ import ./rules/playback
 import ./rules/plot { Plot }
 import ./rules/ride { Ride }
 import ./sound
+import ./tab_memory
 
 // A hidden tab gets no frames, so a longer gap between two of them counts as this many seconds.
 const longest_frame = 0.25
 
 // This is room for the longest phrase with its spaces, and for some overflow to trim.
 pub const longest_text = 80
-
-const sample: Text = "wild goose chase"
-
-// Each tab keeps its own phrase through a reload. It's saved at every key, so a notice that it
-// couldn't be would never go away.
-live draft = storage.slot("alphabet-coaster-phrase", sample, area: :session, shows_notice: false)
 
 var plot = Plot(first_text())
 pub var shows_reach = false
@@ -45,7 +39,7 @@ pub live is_pleased = @finished is some(tried) and queue.rider.request.is_met_by
 tested claim if @visit is some(current) { current.repairs.wishes == queue.rider.request.wishes }
 
 fn first_text() -> Text {
-  shared = router.query("ride") else return @draft.value
+  shared = router.query("ride") else return tab_memory.kept.phrase
   phrase.words_in(shared.first_bytes(longest_text)).join(" ")
 }
 
@@ -55,7 +49,7 @@ pub fn set_text(typed: Str) {
 }
 
 fn remember_text() {
-  @draft.set(@plot.text)
+  tab_memory.keep_phrase(@plot.text)
   address.forget_phrase()
 }
 

@@ -7,12 +7,9 @@ import ./rules/dares
 import ./rules/progress { Answer, Progress }
 import ./rules/ride { Ride }
 import ./rules/riders { Rider }
+import ./tab_memory
 
 live progress = storage.slot("alphabet-coaster", Progress(), from_text: Progress.from_saved)
-
-// Each tab keeps the rider who was last chosen in it through a reload.
-live choice =
-  storage.slot<Size?>("alphabet-coaster-rider", none, area: :session, shows_notice: false)
 
 pub var number: Size = saved_choice() else first_waiting(0)
 pub var hints_given = 0
@@ -43,7 +40,7 @@ task warn_of_damaged_dare {
 
 // The queue is shown a stretch at a time, so there has to be room to number the rest of that.
 fn saved_choice() -> Size? {
-  chosen = try @choice.value
+  chosen = try tab_memory.kept.choice
   if chosen <= Size.largest() - riders.regular_count { chosen } else { none }
 }
 
@@ -63,7 +60,7 @@ pub fn call(position: Size) {
   if not is_turn_of(position) { @hints_given = 0 }
   @number = position
   @friend = none
-  @choice.set(position)
+  tab_memory.keep_choice(position)
   address.forget_dare()
 }
 
