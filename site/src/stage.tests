@@ -101,3 +101,45 @@ test "the picture shows the track that was ridden" {
   scale = tab.bounding_box(picture).width / 1200.0
   expect tab.color_at(picture, (24.0 + 10.2 * 80.0) * scale, (474.0 - 14.0 * 15.0) * scale) == mint
 }
+
+fn is_track_in_view(tab: BrowserTab, window_height: Int) -> Bool {
+  box = tab.bounding_box(stage)
+  box.y >= 0.0 and box.y + box.height <= F64(window_height)
+}
+
+fn scroll_page(tab: BrowserTab, down: F64) { tab.scroll_by(css("#phrase"), 0.0, down) }
+
+test "on a phone, pressing Ride brings the track into view, and the player can scroll away" {
+  tab = open_park()
+  tab.resize(375, 553)
+  ride_to_the_end(tab, "fish and chips")
+  tab.click("Ask the mechanic")
+  tab.click(css(".repaired", text: "which and chips"))
+  scroll_page(tab, tab.bounding_box("Ride").y)
+  expect not is_track_in_view(tab, 553)
+  tab.click("Ride")
+  expect is_track_in_view(tab, 553)
+
+  scroll_page(tab, 200.0)
+  wait(1s)
+  expect not is_track_in_view(tab, 553) and tab.is_visible("Skip to the end")
+}
+
+test "on a phone on its side, Enter brings the track into view" {
+  tab = open_park()
+  tab.resize(844, 340)
+  tab.type("Your phrase", "zebra")
+  scroll_page(tab, tab.bounding_box("Ride").y)
+  expect not is_track_in_view(tab, 340)
+  tab.press("enter")
+  wait(1s)
+  expect is_track_in_view(tab, 340)
+}
+
+test "on a desktop, Ride doesn't scroll the page" {
+  tab = open_park()
+  before = tab.bounding_box(stage)
+  tab.click("Ride")
+  wait(1s)
+  expect tab.bounding_box(stage) == before
+}
