@@ -143,3 +143,22 @@ test "on a desktop, Ride doesn't scroll the page" {
   wait(1s)
   expect tab.bounding_box(stage) == before
 }
+
+test "wherever the page is scrolled to, a ride starts in view, and moves nothing if it was" {
+  set_time_limit(4m)
+  tab = open_park()
+  (width, height) = each((320, 480), (375, 553), (844, 340), (667, 256), (1280, 500), (1280, 800))
+  tab.resize(width, height)
+  for (control, key) in [("Your phrase", "enter"), ("Ride", "space")] {
+    // The header is 52 pixels high.
+    for down in [0.0, 30.0, 52.0, 53.0, 200.0, 2000.0] {
+      tab.focus(control)
+      tab.scroll_by(css("main"), 0.0, -2000.0)
+      tab.scroll_by(css("main"), 0.0, down)
+      (was_in_view, before) = (is_track_in_view(tab, height), tab.bounding_box(stage))
+      tab.press(key)
+      expect is_track_in_view(tab, height) and tab.is_visible("Skip to the end")
+      if was_in_view { expect tab.bounding_box(stage) == before }
+    }
+  }
+}
