@@ -50,6 +50,8 @@ The brief leaves these open, so they were decided here or by a later ticket.
   empty and says why.
 - Picking a suggestion only ever changes the word that the caret is at. An open list follows the
   caret, however it's moved, and nothing is offered while a selection spans more than one word.
+- When a ride starts, the page scrolls just far enough to show all of the track, and then leaves the
+  scrolling to the player.
 - Every picture bears its phrase and a line about its ride. Its close-up is on the card below the
   ride, so it never covers the track, a letter, a station or its sign.
 
@@ -201,6 +203,7 @@ The mechanic:
 - That the suggestions follow the caret, and that a pick changes only its word, after keys, clicks
   and drags that are drawn at random.
 - That undo and redo change nothing after the page has rewritten the field, in any of its five ways.
+- That a ride starts with the track in view, in windows of six sizes.
 - The regulars' wishes, the top speed, which letter stopped a car, and the advice.
 - That the track never wiggles between two letters, and that the car stays within its ends.
 - That the mechanic's lists have the right rows in the right order. They're compared with a slow

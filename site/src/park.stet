@@ -74,6 +74,7 @@ pub fn send_car() {
   if not @plot.send_car() { return }
   @seconds = 0.0
   sound.wake()
+  Window.scroll_into_view("stage")
 }
 
 pub fn skip_to_end() { advance_to(F64.infinity()) }
