@@ -6,12 +6,13 @@ import ./queue
 import ./repair_lists { RepairLists }
 import ./report { Report }
 import ./rider_card { RiderCard }
+import ./sharing { BrowserCopier, Copier }
 import ./sound { SoundButton }
 import ./speaker { BrowserSpeaker, Speaker }
 import ./stage { Stage }
 import ./tab_memory
 
-with Speaker = BrowserSpeaker {}
+with Speaker = BrowserSpeaker {}, Copier = BrowserCopier {}
 
 // Nothing is saved but a judged ride, the phrase in the field and the choices of rider and sound.
 claim never uses Storage.set except [

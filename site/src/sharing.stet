@@ -5,6 +5,19 @@ import widgets/toasts
 import ./rules/dares
 import ./rules/ride { Ride }
 
+// Links are copied through this port, so that a test can refuse them as a browser may.
+pub port Copier {
+  write(link: Str) within forever -> copied | refused
+}
+
+pub data BrowserCopier {}
+
+pub BrowserCopier is Copier {
+  fn write(self, link: Str) -> Copier.write {
+    if await Clipboard.write(link) { :copied } else { :refused }
+  }
+}
+
 pub view ShareButtons(ride: Ride) {
   <button
     class="small"
@@ -31,7 +44,7 @@ pub view ShareButtons(ride: Ride) {
 
 fn copy_link(take query: Text, take notice: Text) {
   link = "{window.location.origin}{window.location.pathname}?{query}"
-  if await Clipboard.write(link) {
+  if await Copier.write(link) is :copied {
     toasts.show(notice, kind: :success)
   } else {
     toasts.show("This browser wouldn't copy the link, so here it is: {link}", duration: 0s)

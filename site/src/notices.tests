@@ -1,0 +1,36 @@
+// Whether notices can be read and closed.
+import test_tabs { BrowserTab, css }
+import ./sharing { Copier }
+import ./visitor { open_park, ride_to_the_end }
+
+type DeniedClipboard {}
+
+DeniedClipboard is Copier {
+  fn write(self, _link: Str) -> Copier.write { :refused }
+}
+
+with test_tabs, Copier = DeniedClipboard {}
+
+fn is_in_window(tab: BrowserTab, target: Str, width: Int, height: Int) -> Bool {
+  box = tab.bounding_box(target)
+  box.x >= 0.0
+    and box.x + box.width <= F64(width)
+    and box.y >= 0.0
+    and box.y + box.height <= F64(height)
+}
+
+test "a dare's link that the browser won't copy is shown whole, in a notice that closes" {
+  set_time_limit(2m)
+  width = each(320, 390, 1280)
+  tab = open_park()
+  tab.resize(width, 800)
+  ride_to_the_end(tab, "young pirates sail far from home")
+  tab.click("Dare a friend")
+  text = css(".toast span")
+  expect tab.texts(text)[0]
+    .ends_with("/?dare=796f756e672070697261746573207361696c206661722066726f6d20686f6d65")
+  expect is_in_window(tab, text, width, 800) and not tab.overflows_horizontally(text)
+  expect is_in_window(tab, "Dismiss", width, 800)
+  tab.click("Dismiss")
+  expect tab.count(css(".toast")) == 0
+}
