@@ -24,7 +24,7 @@ one has only been tried in Chromium.
 - If a ride stalls or misses a wish, **Ask the mechanic** lists the nearest repairs of your own
   phrase. Choose one to see its track, and ride it if you like it, or press **Put mine back**.
 - Every ride ends with a picture to save and a link to copy. If it got home, **Dare a friend** makes
-  a link that asks them to match it.
+  a link that asks them to match it. If the browser won't copy a link, a notice shows it instead.
 
 ## The rules of the ride
 
@@ -54,6 +54,8 @@ The brief leaves these open, so they were decided here or by a later ticket.
   scrolling to the player.
 - Every picture bears its phrase and a line about its ride. Its close-up is on the card below the
   ride, so it never covers the track, a letter, a station or its sign.
+- Every notice can be read whole and closed, in any window from 320 pixels wide. If they outgrow the
+  window they scroll, and a link's new notice is brought into view.
 
 ## The rules of the queue
 
@@ -204,6 +206,8 @@ The mechanic:
   and drags that are drawn at random.
 - That undo and redo change nothing after the page has rewritten the field, in any of its five ways.
 - That a ride starts with the track in view, in windows of six sizes.
+- That notices fit the window and close, with the longest links and eight at once. The test refuses
+  the clipboard through a stand-in, and copying a link by hand was only tried by hand.
 - The regulars' wishes, the top speed, which letter stopped a car, and the advice.
 - That the track never wiggles between two letters, and that the car stays within its ends.
 - That the mechanic's lists have the right rows in the right order. They're compared with a slow

@@ -44,6 +44,10 @@ h1 span { color: var(--gold) }
 
 .tally { margin-right: 0.75rem; color: var(--mint); font-weight: 700 }
 
+/* A link in a notice has no spaces to break at, and notices that stay can outgrow the window. */
+.toast { overflow-wrap: anywhere }
+.toasts { max-width: calc(100% - 2rem); overflow-y: auto }
+
 .desk {
   display: grid;
   grid-template-columns: minmax(0, 3fr) minmax(0, 2fr);

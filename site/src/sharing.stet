@@ -49,4 +49,8 @@ fn copy_link(take query: Text, take notice: Text) {
   } else {
     toasts.show("This browser wouldn't copy the link, so here it is: {link}", duration: 0s)
   }
+
+  // The newest notice is the last, which is out of sight if many have been left open.
+  await next_draw()
+  document.query_selector(".toast:last-child")?.scroll_into_view(block: :nearest)
 }
