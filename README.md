@@ -64,7 +64,7 @@ The brief leaves these open, so they were decided here or by a later ticket.
   turn it is. A tab with no choice, or an unreadable one, starts at the first waiting rider. Hints
   start over.
 - Back and Forward show the phrase and the chosen rider that each page last had, and a reload keeps
-  those. A link that's opened in the tab starts from those of the page that was last on show.
+  those. A link that's opened in the tab carries on with them, unless it brings a phrase or a dare.
 - A dare's link puts the friend first, until the player chooses another rider. That takes the dare
   out of the address. After a dare, **Next rider** goes on from the rider who was chosen before it.
 - Each rider has one saved answer, the latest, and a dare's isn't kept.
@@ -200,14 +200,14 @@ The mechanic:
   and can be rebuilt, and that a ride for a friend's dare isn't saved. That damaged answers get
   their notice, and are set aside, and that odd or enormous answers don't break the page.
 - That a reload keeps the phrase, however it was made, and the rider, however they were chosen,
-  also after Back and Forward. A return from the browser's cache is acted out in a test, and the real
-  one was only tried by hand.
+  also after Back and Forward. A return from the browser's cache is acted out in a test, and the
+  real one was only tried by hand.
 - That the suggestions follow the caret, and that a pick changes only its word, after keys, clicks
   and drags that are drawn at random.
 - That undo and redo change nothing after the page has rewritten the field, in any of its five ways.
 - That a ride starts with the track in view, in windows of six sizes.
 - That notices fit the window and close, with the longest links and eight at once. The test refuses
-  the clipboard through a stand-in, and copying a link by hand was only tried by hand.
+  the clipboard through a stand-in, and no test selects the link to copy it.
 - The regulars' wishes, the top speed, which letter stopped a car, and the advice.
 - That the track never wiggles between two letters, and that the car stays within its ends.
 - That the mechanic's lists have the right rows in the right order. They're compared with a slow
@@ -234,4 +234,5 @@ which has no end, and shortcuts and tooltips, because Enter and Escape are its o
 only bare icons are the usual ones for sound, help and paging. The mechanic's rows are at most six
 plain buttons, with nothing to sort, so they leave data_table and list_keys. They leave diff_view
 because it finds changes of its own and mixes the old words in, where a row has to read as its
-repair.
+repair. The field leaves extra/undo, since the browser already undoes typing, and nothing else is
+undone.
