@@ -1,5 +1,5 @@
 import ./ride { Ride }
-import ./words
+import ./samples { listed_word }
 
 fn headway_through(texts: [Text]) -> Headway? {
   var headway = start
@@ -11,8 +11,7 @@ fn headway_through(texts: [Text]) -> Headway? {
 }
 
 test "a car makes a whole ride's headway just when it really gets home" (picks: List<u16>) {
-  texts = [Text(each("", "i", "ye", "the old", "zebra"))]
-    + picks.map(pick => words.all[Int(pick) % words.all.size])
+  texts = [Text(each("", "i", "ye", "the old", "zebra"))] + picks.map(listed_word)
   expect (headway_through(texts)?.is_whole_ride() == true)
     == (Ride.of(texts.join(" "))?.is_home() == true)
 }

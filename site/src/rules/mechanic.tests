@@ -1,10 +1,9 @@
 import ./riders { Rider }
+import ./samples { ride_of }
 import ./slow_mechanic { Pick, vocabulary }
 
 // Each row has a phrase and the number of wishes that it grants.
 type Rows = List<(Text, Int)>
-
-fn ride_of(text: Str) -> Ride { Ride.of(text) else panic("that phrase can't be built") }
 
 fn rows_of(repairs: Repairs) -> (Rows, Rows) {
   (

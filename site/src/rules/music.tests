@@ -1,7 +1,7 @@
-import ./ride { Ride }
+import ./samples { ride_of }
 
 fn tune_of(text: Str) -> List<Cue> {
-  trip = Playback(Ride.of(text) else panic("that phrase can't be built"))
+  trip = Playback(ride_of(text))
   var cues = List<Cue>()
   for frame in 0..600 {
     cues.append(cues_between(trip, F64(frame) / 20.0, F64(frame + 1) / 20.0))

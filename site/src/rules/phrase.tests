@@ -1,3 +1,5 @@
+import ./samples { listed_word }
+
 test "case, spaces and punctuation make no difference" {
   phrase = Phrase("  Wild,   GOOSE-chase! ")
   expect phrase.text() == "wild goose chase"
@@ -19,7 +21,7 @@ test "a phrase has from 2 to 32 letters" {
 }
 
 test "any listed words that fit are accepted" (picks: List<u16>) {
-  chosen = picks.map(pick => words.all[Int(pick) % words.all.size])
+  chosen = picks.map(listed_word)
   size = chosen.sum(word => word.size)
   expect (problem_with(chosen.join(" ")) is none) == (2 <= size <= 32)
 }

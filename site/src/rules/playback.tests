@@ -1,10 +1,8 @@
 import ./layout { Layout }
 import ./riders
-import ./words
+import ./samples { listed_text, ride_of }
 
-fn playback_of(text: Str) -> Playback {
-  Playback(Ride.of(text) else panic("that phrase can't be built"))
-}
+fn playback_of(text: Str) -> Playback { Playback(ride_of(text)) }
 
 fn stages_of(playback: Playback) -> List<Stage> {
   var stages = List<Stage>()
@@ -35,7 +33,7 @@ test "the car passes a letter with what it hasn't lost to friction" {
 }
 
 test "between frames the car never gains energy or leaps, and it stops in time" (picks: List<u16>) {
-  text = picks[..min(picks.size, 4)].map(pick => words.all[Int(pick) % words.all.size]).join(" ")
+  text = listed_text(picks, most_words: 4)
   playback = Playback(Ride.of("{each("", "we", "zoo")} {text}") else return)
   expect playback.duration() < 75.0
 
@@ -121,7 +119,7 @@ test "the car that's watched never gains energy, whether it gets home or rolls b
     "at",
     "cab a a a a a a",
   )
-  watch(playback_of(text).ride)
+  watch(ride_of(text))
 }
 
 test "nor does it on the long rides that riders' requests come from" {
@@ -129,7 +127,7 @@ test "nor does it on the long rides that riders' requests come from" {
 }
 
 test "nor does it on any other phrase" (picks: List<u16>) {
-  text = picks[..min(picks.size, 4)].map(pick => words.all[Int(pick) % words.all.size]).join(" ")
+  text = listed_text(picks, most_words: 4)
   watch(Ride.of("{each("", "we", "zoo")} {text}") else return)
 }
 

@@ -1,6 +1,4 @@
-import ./words
-
-fn ride_of(text: Str) -> Ride { Ride.of(text) else panic("that phrase can't be built") }
+import ./samples { listed_word, ride_of }
 
 test "an answer needs a ride that got home and pleased that very rider" {
   expect Answer.of(0, ride_of("Wild, horses!"))?.text == "wild horses"
@@ -18,7 +16,7 @@ test "every saved answer can be rebuilt, and pleases its rider again" (tries: Li
     text = if pick % 2 == 0 {
       riders.rider_at(number + Int(pick / 2 % 2)).request.source.phrase.text()
     } else {
-      "Zoo, {words.all[Int(pick) % words.all.size]}"
+      "Zoo, {listed_word(pick)}"
     }
 
     if Answer.of(number, ride_of(text)) is some(answer) { kept.keep(answer) }

@@ -1,4 +1,4 @@
-fn ride_of(text: Str) -> Ride { Ride.of(text) else panic("that phrase can't be built") }
+import ./samples { ride_of }
 
 fn request_from(text: Str, topics: [Topic]) -> Request {
   Request.from(ride_of(text), topics) else panic("that ride doesn't get home")

@@ -1,6 +1,4 @@
-import ./words
-
-pub fn ride_of(text: Str) -> Ride { Ride.of(text) else panic("that phrase can't be built") }
+import ./samples { listed_text, ride_of }
 
 // Each speed is the square root of 2 × 9.81 × 2 × the spare levels, times 3.6.
 test "the figures of a ride that gets home" {
@@ -30,8 +28,7 @@ test "a level stretch may cross a space" {
 }
 
 test "the car stalls at the first letter that the rule says is too high" (picks: List<u16>) {
-  text = picks.map(pick => words.all[Int(pick) % words.all.size]).join(" ")
-  ride = Ride.of("{each("", "we", "zoo")} {text}") else return
+  ride = Ride.of("{each("", "we", "zoo")} {listed_text(picks)}") else return
   levels = ride.phrase.levels
   var expected: Int? = none
   for i in reverse 1..levels.size {

@@ -1,6 +1,7 @@
 import codec
 import sha256
 import ./request { Wish }
+import ./samples { ride_of }
 import ./words
 
 test "each regular asks for what their remark says" {
@@ -24,7 +25,7 @@ test "each regular asks for what their remark says" {
 
 test "every rider has a wish, and is pleased when their own phrase is typed in" (number: u16) {
   rider = rider_at(number)
-  typed = Ride.of(rider.request.source.phrase.text()) else panic("the phrase can't be built")
+  typed = ride_of(rider.request.source.phrase.text())
   expect rider.request.wishes.size > 0 and rider.request.is_met_by(typed)
   expect rider.face == face_at(number)
 }

@@ -1,4 +1,5 @@
 import ./ride { Ride }
+import ./samples { listed_text, listed_word }
 
 fn offered_after(text: Str) -> List<Suggestion> { suggestions_for(spot_at(text, text.size)) }
 
@@ -10,10 +11,7 @@ test "words that fit come first, and then the shortest" {
 }
 
 test "a word fits just when the car would get home with it" (pick: u16) {
-  (start, word) = (
-    each("", "we ", "the old ", "young pirates sail far from "),
-    words.all[Int(pick) % words.all.size],
-  )
+  (start, word) = (each("", "we ", "the old ", "young pirates sail far from "), listed_word(pick))
   if word.size == 1 and start.is_empty() { return }
   expected: Fit = match Ride.of(start + word) {
     some(ride) => if ride.is_home() { :fits } else { :too_high }
@@ -24,7 +22,7 @@ test "a word fits just when the car would get home with it" (pick: u16) {
 }
 
 test "a word is only offered as fitting if a real car gets to its end" (picks: List<u16>) {
-  start = picks[..min(picks.size, 2)].map(pick => words.all[Int(pick) % words.all.size]).join(" ")
+  start = listed_text(picks, most_words: 2)
   before = "{each("", "zoo ")}{start} "
   spot = Spot { before, word: each("", "a", "fe"), after: each("", " zoo") }
   for offer in suggestions_for(spot).filter(offer => offer.fit == :fits) {

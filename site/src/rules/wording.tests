@@ -1,8 +1,8 @@
+import ./samples { listed_text, ride_of }
 import ./track { Track, span }
-import ./words
 
 test "each kind of wish is worded, and measured from the right figure" {
-  tried = Ride.of("red panda") else panic("that phrase can't be built")
+  tried = ride_of("red panda")
   rows: List<(Wish, Text, Text)> = [
     (:big_drops(0), "No big drops at all", "3 big drops"),
     (:big_drops(1), "Exactly 1 big drop", "3 big drops"),
@@ -25,7 +25,7 @@ test "each kind of wish is worded, and measured from the right figure" {
 
 test "a stall names the word that it's in, at either end of that word" {
   for (text, expected) in [("we zoom", "Z in “zoom”"), ("we fly home", "Y in “fly”")] {
-    tried = Ride.of(text) else panic("that phrase can't be built")
+    tried = ride_of(text)
     expect headline(tried) == "The car stalled before the {expected}."
   }
 }
@@ -34,9 +34,7 @@ test "the speedometer goes by the energy that the car has to spare" {
   expect caption(Car { stage: :coasting, place: 3.0, energy: 24.25, spare: 7.25 }) == "61 km/h"
 }
 
-fn advice_for(text: Str) -> Text {
-  advice(Ride.of(text) else panic("that phrase can't be built")) else panic("that ride gets home")
-}
+fn advice_for(text: Str) -> Text { advice(ride_of(text)) else panic("that ride gets home") }
 
 test "a ride that starts at Z isn't told to start higher" {
   expect advice_for("zebra zebra")
@@ -46,7 +44,7 @@ test "a ride that starts at Z isn't told to start higher" {
 test "the advice is to start higher just when a car from Z would get past that letter" (
   picks: List<u16>,
 ) {
-  text = picks[..min(picks.size, 3)].map(pick => words.all[Int(pick) % words.all.size]).join(" ")
+  text = listed_text(picks, most_words: 3)
   tried = Ride.of("{each("we", "zoo", "red", "cab a a a a a")} {text}") else return
   index = tried.stalled_before() else return
   var levels = tried.phrase.levels
