@@ -1,9 +1,6 @@
 import ./riders { Rider }
 import ./samples { ride_of }
-import ./slow_mechanic { Pick, vocabulary }
-
-// Each row has a phrase and the number of wishes that it grants.
-type Rows = List<(Text, Int)>
+import ./slow_mechanic { Pick, Rows, vocabulary }
 
 fn rows_of(repairs: Repairs) -> (Rows, Rows) {
   (
@@ -156,38 +153,17 @@ test "a single word that no added word gets home is still offered swaps" {
   expect lists_for(regular("Pip"), "vortex").0 == [("vote", 0), ("voted", 0), ("votes", 0)]
 }
 
-fn slow_lists(ridden: Ride, wishes: [Wish], listed: [Text]) -> (Rows, Rows) {
-  typed = ridden.phrase.words
-  singles = slow_mechanic.single_repairs(typed, listed).map(found => row_for(found.words, wishes))
-
-  // One change only makes two words of a single word by adding to it.
-  built_on = singles.filter(row => typed.size == 1 and row.0.has(' '))
-  offered = if built_on.is_empty() { singles } else { built_on }
-  var to_get_home = if ridden.is_home() { [] } else { offered[..min(offered.size, 3)].list() }
-  if not ridden.is_home() and singles.is_empty() {
-    found = slow_mechanic.nearest_repair(typed, listed, most_changes: 3) else panic("too far")
-    to_get_home.push(row_for(found.words, wishes))
-  }
-
-  to_beat = if ridden.is_home() { row_for(typed, wishes).1 } else { 0 }
-  best = singles.filter(row => row.1 > to_beat and singles.all(other => other.1 <= row.1))
-  (to_get_home, best[..min(best.size, 3)])
-}
-
-fn row_for(repaired: [Text], wishes: [Wish]) -> (Text, Int) {
-  tried = ride_of(repaired.join(" "))
-  (repaired.join(" "), wishes.count(wish => wish.is_met_by(tried)))
-}
-
 test "the lists are the slow mechanic's, for any rider" (picks: [Pick; 3], number: u8) {
   ridden = Ride.of(picks[..each(1..=3)].map(pick => vocabulary[pick]).join(" ")) else return
   wishes = riders.rider_at(number).request.wishes
-  expect rows_of(repairs_from(vocabulary, ridden, wishes)) == slow_lists(ridden, wishes, vocabulary)
+  expect rows_of(repairs_from(vocabulary, ridden, wishes))
+    == slow_mechanic.lists_for(ridden, wishes, vocabulary)
 }
 
 test "with the whole word list too, the lists are the slow mechanic's" {
   set_time_limit(2m)
   ridden = ride_of(each("i i", "the old mill", "we we", "mill", "marshmallows"))
   asked = riders.rider_at(each(5, 9)).request
-  expect rows_of(repairs_for(ridden, asked)) == slow_lists(ridden, asked.wishes, words.all)
+  expect rows_of(repairs_for(ridden, asked))
+    == slow_mechanic.lists_for(ridden, asked.wishes, words.all)
 }
