@@ -1,11 +1,11 @@
 import test_tabs { css, wait }
-import ./visitor { headline, open_park, ride_to_the_end }
+import ./visitor { headline, open_park, phrase_note, ride_to_the_end }
 
 with test_tabs
 
 test "the first phrase is hauled up, pauses, and gets home" {
   tab = open_park()
-  expect tab.texts(css("#phrase-note")) == ["14 of 32 letters · 3 big drops"]
+  expect phrase_note(tab) == "14 of 32 letters · 3 big drops"
   tab.click("Ride")
   wait(1s)
   expect tab.texts(css(".speed")) == ["Up we go…"]
@@ -49,7 +49,7 @@ test "a phrase that can't be built can't be ridden" {
   ] {
     tab.type("Your phrase", text)
     tab.press("enter")
-    expect tab.texts(css("#phrase-note")) == [note]
+    expect phrase_note(tab) == note
     expect tab.is_disabled("Ride") and not tab.is_visible("Skip to the end")
   }
 }

@@ -1,5 +1,5 @@
 import test_tabs { BrowserTab, css, role }
-import ./visitor { open_park }
+import ./visitor { open_park, store_answers, zebra_dare }
 
 with test_tabs
 
@@ -116,8 +116,8 @@ fn make(tab: BrowserTab, change: Edit) {
 
 test "a reload keeps the phrase, however it was made and however the page was opened" {
   set_time_limit(4m)
-  tab = open_park(each("/", "/?ride=the-moon", "/?dare=7a65627261"))
-  tab.store(:local, "alphabet-coaster", `{"answers":[[1,"zebra"]]}`)
+  tab = open_park(each("/", "/?ride=the-moon", "/?{zebra_dare}"))
+  store_answers(tab, `{"answers":[[1,"zebra"]]}`)
   for change in Edit.all {
     before = tab.value("Your phrase")
     make(tab, change)

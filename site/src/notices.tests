@@ -1,7 +1,7 @@
 // Whether notices can be read and closed.
 import test_tabs { BrowserTab, css, wait }
 import ./sharing { Copier }
-import ./visitor { open_park, ride_to_the_end }
+import ./visitor { is_in_window, open_park, ride_to_the_end, store_answers }
 
 type DeniedClipboard {}
 
@@ -10,14 +10,6 @@ DeniedClipboard is Copier {
 }
 
 with test_tabs, Copier = DeniedClipboard {}
-
-fn is_in_window(tab: BrowserTab, target: Str, width: Int, height: Int) -> Bool {
-  box = tab.bounding_box(target)
-  box.x >= 0.0
-    and box.x + box.width <= F64(width)
-    and box.y >= 0.0
-    and box.y + box.height <= F64(height)
-}
 
 test "a dare's link that the browser won't copy is shown whole, in a notice that closes" {
   set_time_limit(2m)
@@ -40,7 +32,7 @@ test "every notice can be read whole and closed, however long it is and however 
   (width, height) = each((320, 340), (320, 553), (844, 340), (1280, 800))
   tab = open_park()
   tab.resize(width, height)
-  tab.store(:local, "alphabet-coaster", "[nonsense")
+  store_answers(tab, "[nonsense")
   tab.visit("/?dare=7")
   expect tab.count(css(".toast")) == 2
 

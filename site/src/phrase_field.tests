@@ -1,6 +1,6 @@
 import random
 import test_tabs { BrowserTab, css }
-import ./visitor { open_park }
+import ./visitor { choose_repair, has_repair_lists, open_park, ride_and_ask, store_answers }
 
 with test_tabs
 
@@ -113,11 +113,11 @@ fn rewrite(tab: BrowserTab, way: Rewrite) {
   match way {
     :repair | :putting_back => {
       ride_and_ask(tab)
-      tab.click(css(".repaired", text: "wish and chip"))
+      choose_repair(tab, "wish and chip")
       if way == :putting_back { tab.click("Put mine back") }
     }
     :rebuilding => {
-      tab.store(:local, "alphabet-coaster", `{"answers":[[0,"maze"]]}`)
+      store_answers(tab, `{"answers":[[0,"maze"]]}`)
       tab.click("Rebuild “maze”")
     }
     :word_list => {
@@ -126,10 +126,6 @@ fn rewrite(tab: BrowserTab, way: Rewrite) {
     }
     :suggestion => tab.click(css(".suggestion span", text: "chips"))
   }
-}
-
-fn ride_and_ask(tab: BrowserTab) {
-  for button in ["Ride", "Skip to the end", "Ask the mechanic"] { tab.click(button) }
 }
 
 fn expect_undo_and_redo_to_change_nothing(tab: BrowserTab) {
@@ -167,5 +163,5 @@ test "the player's typing can still be undone after a ride, if the page hasn't r
   ride_and_ask(tab)
   tab.click("Put mine back")
   tab.press_in(field, "ctrl+z")
-  expect tab.value(field) == "Fish and chips" and tab.count(css("#repairs")) == 0
+  expect tab.value(field) == "Fish and chips" and not has_repair_lists(tab)
 }

@@ -2,15 +2,11 @@
 import json
 import random
 import test_tabs { BrowserTab, css, wait }
-import ./visitor { open_park, ride_to_the_end }
+import ./visitor {
+  hint, open_park, ride_and_skip, ride_to_the_end, rider_name, store_answers, tally, zebra_dare,
+}
 
 with test_tabs
-
-// This dare was made from "zebra".
-const dare = "/?dare=7a65627261"
-
-fn name(tab: BrowserTab) -> Text { tab.texts(css(".rider h2"))[0] }
-fn tally(tab: BrowserTab) -> Text { tab.texts(css(".tally"))[0] }
 
 test "each tab keeps the rider who was chosen in it through a reload" {
   set_time_limit(120s)
@@ -18,31 +14,30 @@ test "each tab keeps the rider who was chosen in it through a reload" {
   first.click("Rider 7")
   first.type("Your phrase", "weird robot dance")
   first.reload()
-  expect name(first) == "Vix"
-  first.click("Ride")
-  first.click("Skip to the end")
+  expect rider_name(first) == "Vix"
+  ride_and_skip(first)
   expect first.is_visible("Next rider") and tally(first) == "1 happy rider"
 
   second = open_park()
-  expect name(second) == "Pip"
+  expect rider_name(second) == "Pip"
   second.click("Rider 2")
   for tab in [first, second] { tab.reload() }
-  expect name(first) == "Vix" and name(second) == "Zed"
+  expect rider_name(first) == "Vix" and rider_name(second) == "Zed"
 }
 
 test "a dare puts the friend first, until another rider is chosen" {
   set_time_limit(120s)
   tab = open_park()
   tab.click("Rider 7")
-  tab.visit(dare)
-  expect name(tab) == "A friend"
+  tab.visit("/?{zebra_dare}")
+  expect rider_name(tab) == "A friend"
   tab.reload()
-  expect name(tab) == "A friend"
+  expect rider_name(tab) == "A friend"
   tab.click("Rider 3")
   tab.reload()
-  expect name(tab) == "Nan"
-  tab.visit(dare)
-  expect name(tab) == "A friend"
+  expect rider_name(tab) == "Nan"
+  tab.visit("/?{zebra_dare}")
+  expect rider_name(tab) == "A friend"
 }
 
 // The first of these picks the rider whose turn it already is, unless there's a dare.
@@ -63,27 +58,29 @@ fn choose(tab: BrowserTab, way: Choosing) {
 
 test "a reload keeps the rider and the phrase, however the one was chosen and the page opened" {
   set_time_limit(4m)
-  tab = open_park(each("/", "/?ride=the-moon", dare, "{dare}&ride=the-moon", "/?dare=7"))
+  tab = open_park(
+    each("/", "/?ride=the-moon", "/?{zebra_dare}", "/?{zebra_dare}&ride=the-moon", "/?dare=7")
+  )
   for way in Choosing.all {
-    tab.store(:local, "alphabet-coaster", none)
+    store_answers(tab, none)
     choose(tab, way)
-    (chosen, phrase) = (name(tab), tab.value("Your phrase"))
+    (chosen, phrase) = (rider_name(tab), tab.value("Your phrase"))
 
     // Another tab pleases some riders, so that the first who's waiting is none of those chosen.
-    tab.store(:local, "alphabet-coaster", `{"answers":[[0,"zebra"],[1,"zebra"],[6,"zebra"]]}`)
+    store_answers(tab, `{"answers":[[0,"zebra"],[1,"zebra"],[6,"zebra"]]}`)
     tab.reload()
-    expect name(tab) == chosen and tab.value("Your phrase") == phrase
+    expect rider_name(tab) == chosen and tab.value("Your phrase") == phrase
   }
 }
 
-fn on_show(tab: BrowserTab) -> (Text, Text) { (name(tab), tab.value("Your phrase")) }
+fn on_show(tab: BrowserTab) -> (Text, Text) { (rider_name(tab), tab.value("Your phrase")) }
 
 test "Back and Forward show each page's own rider and phrase, and a reload keeps them" {
   set_time_limit(120s)
   tab = open_park()
   tab.click("Rider 7")
   tab.type("Your phrase", "weird robot dance")
-  tab.visit(each("/?ride=zebra", dare))
+  tab.visit(each("/?ride=zebra", "/?{zebra_dare}"))
   tab.type("Your phrase", "yard")
   tab.click("Rider 3")
   tab.back()
@@ -130,7 +127,7 @@ test "wherever a tab goes in its history, a page shows what it last did, and a r
       :choosing => tab.click("Rider {rng.below(12) + 1}")
       :link => {
         // The turn sets it apart from the present address, which it would otherwise replace.
-        query = rng.sample(["ride=zebra", "dare=7a65627261", "plain"], 1)[0]
+        query = rng.sample(["ride=zebra", zebra_dare, "plain"], 1)[0]
         tab.visit("/?{query}&turn={turn}")
         here += 1
         pages.truncate(here)
@@ -158,10 +155,10 @@ test "wherever a tab goes in its history, a page shows what it last did, and a r
 }
 
 test "a link with both a dare and a phrase keeps its friend through typing and a reload" {
-  tab = open_park("{dare}&ride=the-moon")
+  tab = open_park("/?{zebra_dare}&ride=the-moon")
   tab.type("Your phrase", "we")
   tab.reload()
-  expect name(tab) == "A friend" and tab.value("Your phrase") == "we"
+  expect rider_name(tab) == "A friend" and tab.value("Your phrase") == "we"
 }
 
 test "a tab with no choice starts at the first waiting rider, whatever another tab chose" {
@@ -170,40 +167,40 @@ test "a tab with no choice starts at the first waiting rider, whatever another t
   second.click("Rider 7")
   ride_to_the_end(first, "zebra")
   first.reload()
-  expect name(first) == "Zed" and name(second) == "Vix"
+  expect rider_name(first) == "Zed" and rider_name(second) == "Vix"
 }
 
 test "a tab whose choice can't be read starts at the first waiting rider" {
   set_time_limit(4m)
   tab = open_park()
-  tab.store(:local, "alphabet-coaster", `{"answers":[[0,"zebra"]]}`)
+  store_answers(tab, `{"answers":[[0,"zebra"]]}`)
 
   // The last is the largest Size, and leaves no room for the riders who are shown beside it.
   for text in ["[nonsense", "", `"6"`, "-1", "6.5", "99999999999999999999", "72057594037927936"] {
     tab.store(:session, "alphabet-coaster-rider", text)
     tab.reload()
-    expect name(tab) == "Zed" and tab.attribute("Rider 2", "aria-pressed") == "true"
+    expect rider_name(tab) == "Zed" and tab.attribute("Rider 2", "aria-pressed") == "true"
   }
 
   tab.click("Rider 7")
   tab.reload()
-  expect name(tab) == "Vix"
+  expect rider_name(tab) == "Vix"
 }
 
 test "choosing the rider whose turn it is keeps their hints" {
   tab = open_park()
   tab.click("Hint")
   tab.click("Rider 1")
-  expect tab.texts(css(".hint")) == ["wild ······"]
+  expect hint(tab) == "wild ······"
 }
 
 test "after a dare, the queue goes on from the rider who was chosen before it" {
   tab = open_park()
   tab.click("Rider 7")
-  tab.visit(dare)
+  tab.visit("/?{zebra_dare}")
   ride_to_the_end(tab, "zebra")
   tab.click("Next rider")
-  expect name(tab) == "Vix" and tab.address() == "/" and tab.is_focused("Your phrase")
+  expect rider_name(tab) == "Vix" and tab.address() == "/" and tab.is_focused("Your phrase")
 }
 
 const unread_notice = "Your saved answers couldn't be read, so the queue starts again."
@@ -213,10 +210,12 @@ test "the page says when saved answers can't be read, starts afresh, and sets th
   damaged = each(`{"answers":[[0,"zebra"],[1,7],[2,"wild goose chases"]]}`, "[nonsense")
   tab = open_park()
   expect not tab.is_visible(unread_notice)
-  tab.store(:local, "alphabet-coaster", damaged)
+  store_answers(tab, damaged)
   for _ in 0..2 {
     tab.reload()
-    expect tally(tab) == "0 happy riders" and name(tab) == "Pip" and tab.is_visible(unread_notice)
+    expect tally(tab) == "0 happy riders"
+      and rider_name(tab) == "Pip"
+      and tab.is_visible(unread_notice)
   }
 
   ride_to_the_end(tab, "zebra")
@@ -232,7 +231,7 @@ test "whichever part of the saved answers is damaged, they're all there or the p
   tab = open_park()
   for index in 0..parts.size {
     text = parts[..index].join("") + damage + parts[index + 1..].join("")
-    tab.store(:local, "alphabet-coaster", text)
+    store_answers(tab, text)
     tab.reload()
     expect tally(tab)
       == if tab.is_visible(unread_notice) { "0 happy riders" } else { "2 happy riders" }
@@ -241,18 +240,18 @@ test "whichever part of the saved answers is damaged, they're all there or the p
 
 test "the notice is given whoever's turn it is, and waits to be read" {
   set_time_limit(120s)
-  (link, whose) = each(("/", "Vix"), (dare, "A friend"))
+  (link, whose) = each(("/", "Vix"), ("/?{zebra_dare}", "A friend"))
   tab = open_park()
   tab.click("Rider 7")
-  tab.store(:local, "alphabet-coaster", each("", `{"answers":null}`))
+  store_answers(tab, each("", `{"answers":null}`))
   tab.visit(link)
   wait(12s)
-  expect name(tab) == whose and tab.is_visible(unread_notice)
+  expect rider_name(tab) == whose and tab.is_visible(unread_notice)
 }
 
 test "an enormous saved answer is believed, but cut short as a link's phrase is" {
   tab = open_park()
-  tab.store(:local, "alphabet-coaster", "\{\"answers\":[[0,\"{"zebra ".repeat(200_000)}\"]]}")
+  store_answers(tab, "\{\"answers\":[[0,\"{"zebra ".repeat(200_000)}\"]]}")
   tab.click("Rider 1, pleased")
   tab.click(css(".offers button"))
   tab.reload()
@@ -274,7 +273,7 @@ test "no saved answer that can be read breaks the page" {
   ] {
     answers =
       [Int.min_value(), -1, 0, Size.largest(), Int.max_value()].map(number => (number, text))
-    tab.store(:local, "alphabet-coaster", "\{\"answers\":{json.encode(answers)}}")
+    store_answers(tab, "\{\"answers\":{json.encode(answers)}}")
     tab.reload()
     tab.click("Rider 1, pleased")
     tab.click(css(".offers button"))

@@ -1,25 +1,18 @@
 import test_tabs { BrowserTab, css, wait }
-import ./visitor { headline, open_park, ride_to_the_end }
+import ./visitor {
+  ask_about, choose_repair, has_repair_lists, headline, is_in_window, open_park, ride_and_ask,
+  ride_and_skip, ride_to_the_end, rider_name, stored_answers, tally, track_name, zebra_dare,
+}
 
 with test_tabs
 
 const ask = "Ask the mechanic"
 const nothing_grants_more = "No single change grants more wishes."
 
-fn ask_about(tab: BrowserTab, phrase: Str) {
-  ride_to_the_end(tab, phrase)
-  tab.click(ask)
-}
-
-fn is_open(tab: BrowserTab) -> Bool { tab.count(css("#repairs")) > 0 }
-
 fn to_get_home(tab: BrowserTab) -> List<Text> { tab.texts(css(".to-get-home .repaired")) }
 fn to_grant_more(tab: BrowserTab) -> List<Text> { tab.texts(css(".to-grant-more .repaired")) }
 fn counts(tab: BrowserTab) -> List<Text> { tab.texts(css(".granted")) }
 fn marked(tab: BrowserTab) -> List<Text> { tab.texts(css("[aria-pressed=true] .repaired")) }
-fn choose(tab: BrowserTab, phrase: Str) { tab.click(css(".repaired", text: phrase)) }
-
-fn track(tab: BrowserTab) -> Text? { tab.attribute(css(".stage canvas"), "aria-label") }
 
 test "the mechanic can be asked once the result is shown, and says nothing before that" {
   tab = open_park()
@@ -29,7 +22,7 @@ test "the mechanic can be asked once the result is shown, and says nothing befor
   wait(1s)
   expect not tab.is_visible(ask)
   tab.click("Skip to the end")
-  expect not is_open(tab)
+  expect not has_repair_lists(tab)
 
   tab.click(ask)
   expect tab.texts(css("#repairs h3")).map(title => title.lower_ascii())
@@ -49,30 +42,29 @@ test "choosing a row builds it without riding it, and the player's own text can 
   tab = open_park()
   ask_about(tab, "Fish, and CHIPS!")
   lists = tab.texts(css("#repairs li"))
-  choose(tab, "wish and chips")
+  choose_repair(tab, "wish and chips")
   expect tab.value("Your phrase") == "wish and chips" and marked(tab) == ["wish and chips"]
-  expect track(tab) == "A coaster through the letters W I S H A N D C H I P S"
-  choose(tab, "via and chips")
+  expect track_name(tab) == "A coaster through the letters W I S H A N D C H I P S"
+  choose_repair(tab, "via and chips")
   expect tab.value("Your phrase") == "via and chips" and marked(tab) == ["via and chips"]
-  expect track(tab) == "A coaster through the letters V I A A N D C H I P S"
+  expect track_name(tab) == "A coaster through the letters V I A A N D C H I P S"
 
   wait(15s)
   expect headline(tab) == [] and not tab.is_visible("Skip to the end")
-  expect tab.texts(css("#repairs li")) == lists and tab.texts(css(".tally")) == ["0 happy riders"]
-  expect tab.stored(:local, "alphabet-coaster") is none
+  expect tab.texts(css("#repairs li")) == lists and tally(tab) == "0 happy riders"
+  expect stored_answers(tab) is none
 
   tab.click("Put mine back")
   expect tab.value("Your phrase") == "Fish, and CHIPS!" and marked(tab) == []
-  expect track(tab) == "A coaster through the letters F I S H A N D C H I P S"
+  expect track_name(tab) == "A coaster through the letters F I S H A N D C H I P S"
   expect tab.texts(css("#repairs li")) == lists
 
-  choose(tab, "via and chips")
+  choose_repair(tab, "via and chips")
   tab.reload()
-  expect tab.value("Your phrase") == "via and chips" and not is_open(tab)
-  expect tab.texts(css(".tally")) == ["0 happy riders"]
-  tab.click("Ride")
-  tab.click("Skip to the end")
-  expect tab.texts(css(".tally")) == ["1 happy rider"] and not tab.is_visible(ask)
+  expect tab.value("Your phrase") == "via and chips" and not has_repair_lists(tab)
+  expect tally(tab) == "0 happy riders"
+  ride_and_skip(tab)
+  expect tally(tab) == "1 happy rider" and not tab.is_visible(ask)
 }
 
 test "a ride that got home has one list, which is for the rider whose turn it is" {
@@ -82,13 +74,13 @@ test "a ride that got home has one list, which is for the rider whose turn it is
   expect tab.count(css(".to-get-home")) == 0
   expect to_grant_more(tab) == ["wild goose cafe", "wild goose cage", "wild goose cake"]
   tab.press_in("Your phrase", "s")
-  expect not is_open(tab)
+  expect not has_repair_lists(tab)
 
   ask_about(tab, "wild goose chase")
   tab.click("Rider 1")
-  expect is_open(tab)
+  expect has_repair_lists(tab)
   tab.click("Rider 3")
-  expect not is_open(tab)
+  expect not has_repair_lists(tab)
   ask_about(tab, "wild goose chase")
   expect to_grant_more(tab) == ["wild goose chases", "wild goose cases", "wild goose chase as"]
   expect counts(tab) == List<Text>.filled(3, "Wishes: 2 of 2")
@@ -135,33 +127,28 @@ test "a single word can be put back as it was typed, and its repair gets home" {
   tab = open_park()
   ask_about(tab, "Cat!")
   expect to_get_home(tab) == ["we cat", "ye cat", "yo cat"]
-  choose(tab, "we cat")
+  choose_repair(tab, "we cat")
   expect tab.value("Your phrase") == "we cat"
   tab.click("Put mine back")
   expect tab.value("Your phrase") == "Cat!"
-  choose(tab, "we cat")
-  tab.click("Ride")
-  tab.click("Skip to the end")
-  expect headline(tab) == ["The car made it home!"]
-    and tab.texts(css(".tally")) == ["0 happy riders"]
+  choose_repair(tab, "we cat")
+  ride_and_skip(tab)
+  expect headline(tab) == ["The car made it home!"] and tally(tab) == "0 happy riders"
 }
 
 test "a repair for a friend's dare pleases them once it's ridden, and isn't saved" {
-  // This is "zebra".
-  tab = open_park("/?dare=7a65627261&ride=maze")
-  tab.click("Ride")
-  tab.click("Skip to the end")
-  tab.click(ask)
+  tab = open_park("/?{zebra_dare}&ride=maze")
+  ride_and_ask(tab)
   expect to_get_home(tab) == ["made", "make", "face"] and to_grant_more(tab) == ["yard", "zebra"]
   expect counts(tab)
     == List<Text>.filled(3, "Wishes: 1 of 4") + List<Text>.filled(2, "Wishes: 4 of 4")
-  choose(tab, "yard")
-  expect tab.texts(css(".rider h2")) == ["A friend"] and not tab.is_visible("Next rider")
-  expect tab.address() == "/?dare=7a65627261"
+  choose_repair(tab, "yard")
+  expect rider_name(tab) == "A friend" and not tab.is_visible("Next rider")
+  expect tab.address() == "/?{zebra_dare}"
   tab.click("Ride")
-  expect not is_open(tab)
+  expect not has_repair_lists(tab)
   tab.click("Skip to the end")
-  expect tab.is_visible("Next rider") and tab.stored(:local, "alphabet-coaster") is none
+  expect tab.is_visible("Next rider") and stored_answers(tab) is none
 }
 
 test "the lists close for a ride, a listed word, a rebuilt answer or another rider" {
@@ -169,17 +156,17 @@ test "the lists close for a ride, a listed word, a rebuilt answer or another rid
   tab = open_park()
   ride_to_the_end(tab, "wild horses")
   ask_about(tab, "maze")
-  if each(false, true) { choose(tab, "made") }
+  if each(false, true) { choose_repair(tab, "made") }
   match each("Ride", "Word list", "Rebuild “wild horses”", "Later riders") {
     "Word list" => {
       tab.click("Word list")
-      expect is_open(tab)
+      expect has_repair_lists(tab)
       tab.click("Add a")
     }
     button => tab.click(button)
   }
 
-  expect not is_open(tab)
+  expect not has_repair_lists(tab)
 }
 
 test "closing the lists leaves the field alone" {
@@ -187,24 +174,24 @@ test "closing the lists leaves the field alone" {
   ask_about(tab, "Maze!")
   tab.click("Put mine back")
   tab.click("Close the repairs")
-  expect not is_open(tab) and tab.value("Your phrase") == "Maze!" and tab.is_focused(ask)
+  expect not has_repair_lists(tab) and tab.value("Your phrase") == "Maze!" and tab.is_focused(ask)
   tab.click(ask)
-  choose(tab, "made")
+  choose_repair(tab, "made")
   tab.click("Close the repairs")
-  expect not is_open(tab) and tab.value("Your phrase") == "made" and tab.is_focused("Ride")
+  expect not has_repair_lists(tab) and tab.value("Your phrase") == "made" and tab.is_focused("Ride")
 }
 
 test "undo leaves a repair and the lists as they are, so the player's text can be put back" {
   set_time_limit(2m)
   tab = open_park()
   ask_about(tab, "Fish and chips!")
-  choose(tab, "wish and chips")
+  choose_repair(tab, "wish and chips")
   if each(false, true) { tab.click("Your phrase") }
   tab.press("ctrl+z")
   expect tab.value("Your phrase") == "wish and chips" and marked(tab) == ["wish and chips"]
   tab.click("Put mine back")
   expect tab.value("Your phrase") == "Fish and chips!"
-  expect tab.texts(css(".tally")) == ["0 happy riders"]
+  expect tally(tab) == "0 happy riders"
 }
 
 test "the lists work by keyboard" {
@@ -216,9 +203,9 @@ test "the lists work by keyboard" {
   for key in ["tab", "space"] { tab.press(key) }
   expect tab.value("Your phrase") == "wash and chips"
   for key in ["shift+tab", "shift+tab", "shift+tab", "enter"] { tab.press(key) }
-  expect tab.value("Your phrase") == "Fish, and CHIPS!" and is_open(tab)
+  expect tab.value("Your phrase") == "Fish, and CHIPS!" and has_repair_lists(tab)
   tab.press("escape")
-  expect not is_open(tab) and tab.is_focused("Ride")
+  expect not has_repair_lists(tab) and tab.is_focused("Ride")
 }
 
 test "a double click on the button doesn't choose the row that appears under it" {
@@ -226,7 +213,7 @@ test "a double click on the button doesn't choose the row that appears under it"
   tab.resize(1366, 768)
   ride_to_the_end(tab, "Fish, and CHIPS!")
   tab.double_click(ask)
-  expect is_open(tab) and tab.value("Your phrase") == "Fish, and CHIPS!"
+  expect has_repair_lists(tab) and tab.value("Your phrase") == "Fish, and CHIPS!"
 }
 
 test "on a phone, the longest rows can be read in full and chosen" {
@@ -239,13 +226,9 @@ test "on a phone, the longest rows can be read in full and chosen" {
   tab.click(rider)
   ask_about(tab, typed)
   row = css(".repaired", text: repaired)
-  box = tab.bounding_box(row)
-  expect box.x >= 0.0
-    and box.x + box.width <= 390.0
-    and box.y >= 0.0
-    and box.y + box.height <= 800.0
+  expect is_in_window(tab, row, 390, 800)
   expect not tab.overflows_horizontally(row) and not tab.overflows_horizontally(css("html"))
-  choose(tab, repaired)
+  choose_repair(tab, repaired)
   expect tab.value("Your phrase") == repaired
 }
 
@@ -253,8 +236,7 @@ test "on a phone, asking brings the track into sight with the lists" {
   tab = open_park()
   tab.resize(390, 800)
   ask_about(tab, "Fish, and CHIPS!")
-  lists = tab.bounding_box(css("#repairs"))
-  expect tab.bounding_box(css(".stage")).y >= 0.0 and lists.y + lists.height <= 800.0
+  for part in [".stage", "#repairs"] { expect is_in_window(tab, css(part), 390, 800) }
 }
 
 test "on a desktop, the track, the wishes and the lists are all in sight, and apart" {
@@ -267,6 +249,8 @@ test "on a desktop, the track, the wishes and the lists are all in sight, and ap
   stage = tab.bounding_box(css(".stage"))
   lists = tab.bounding_box(css("#repairs"))
   wishes = tab.bounding_box(css(".wishes"))
-  expect stage.y >= 0.0 and stage.y + stage.height <= lists.y and lists.x + lists.width <= wishes.x
-  expect max(lists.y + lists.height, wishes.y + wishes.height) <= F64(height)
+  expect stage.y + stage.height <= lists.y and lists.x + lists.width <= wishes.x
+  for part in [".stage", "#repairs", ".wishes"] {
+    expect is_in_window(tab, css(part), width, height)
+  }
 }

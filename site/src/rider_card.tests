@@ -1,11 +1,10 @@
-import test_tabs { BrowserTab, css, wait }
-import ./visitor { headline, open_park, ride_to_the_end }
+import test_tabs { css, wait }
+import ./visitor {
+  headline, hint, open_park, phrase_note, remark, ride_and_skip, ride_to_the_end, rider_name,
+  store_answers, stored_answers, tally, wishes,
+}
 
 with test_tabs
-
-fn wishes(tab: BrowserTab) -> List<Text> { tab.texts(css(".wish")) }
-fn name(tab: BrowserTab) -> List<Text> { tab.texts(css(".rider h2")) }
-fn tally(tab: BrowserTab) -> List<Text> { tab.texts(css(".tally")) }
 
 test "each wish is judged, and a rider wants them all" {
   tab = open_park()
@@ -15,19 +14,19 @@ test "each wish is judged, and a rider wants them all" {
   ride_to_the_end(tab, "wild goose chase")
   expect tab.texts(css(".met .measure")) == ["3 big drops"]
   expect tab.texts(css(".missed .measure")) == ["87 km/h"]
-  expect tally(tab) == ["0 happy riders"] and not tab.is_visible("Next rider")
+  expect tally(tab) == "0 happy riders" and not tab.is_visible("Next rider")
 
   ride_to_the_end(tab, "wild goose chases")
   expect tab.texts(css(".met .measure")) == ["3 big drops", "16 km/h"]
-  expect tally(tab) == ["1 happy rider"] and tab.is_visible("Next rider")
+  expect tally(tab) == "1 happy rider" and tab.is_visible("Next rider")
 }
 
 test "the right drops don't count if the car stalls" {
   tab = open_park()
   ride_to_the_end(tab, "maze")
-  expect tab.texts(css("#phrase-note")) == ["4 of 32 letters · 2 big drops"]
-  expect tally(tab) == ["0 happy riders"] and tab.count(css(".met")) == 0
-  expect tab.has_text(css(".remark"), "home")
+  expect phrase_note(tab) == "4 of 32 letters · 2 big drops"
+  expect tally(tab) == "0 happy riders" and tab.count(css(".met")) == 0
+  expect remark(tab).contains("home")
 }
 
 test "a rider is pleased as the car gets home, and only counts once" {
@@ -35,11 +34,11 @@ test "a rider is pleased as the car gets home, and only counts once" {
   tab.type("Your phrase", "zebra")
   tab.click("Ride")
   wait(5s)
-  expect tally(tab) == ["0 happy riders"]
+  expect tally(tab) == "0 happy riders"
   wait(5s)
-  expect tally(tab) == ["1 happy rider"]
+  expect tally(tab) == "1 happy rider"
   ride_to_the_end(tab, "wild horses")
-  expect tally(tab) == ["1 happy rider"]
+  expect tally(tab) == "1 happy rider"
 }
 
 test "calling another rider ends the ride, and pleases neither" {
@@ -53,7 +52,7 @@ test "calling another rider ends the ride, and pleases neither" {
   // This phrase would please the second rider too.
   tab.click("Rider 2")
   wait(6s)
-  expect tally(tab) == ["0 happy riders"] and headline(tab) == []
+  expect tally(tab) == "0 happy riders" and headline(tab) == []
 }
 
 test "the queue moves past those who are pleased, and is kept after a reload" {
@@ -63,10 +62,10 @@ test "the queue moves past those who are pleased, and is kept after a reload" {
   tab.click("Rider 1")
   ride_to_the_end(tab, "wild horses")
   tab.click("Next rider")
-  expect name(tab) == ["Nan"] and tab.is_focused("Your phrase")
+  expect rider_name(tab) == "Nan" and tab.is_focused("Your phrase")
 
   tab.reload()
-  expect name(tab) == ["Nan"] and tally(tab) == ["2 happy riders"]
+  expect rider_name(tab) == "Nan" and tally(tab) == "2 happy riders"
   tab.click("Rider 2, pleased")
   tab.click("Rebuild “zebra”")
   expect tab.value("Your phrase") == "zebra"
@@ -82,33 +81,32 @@ test "two tabs each please a rider at the same time, and both are kept" {
   }
 
   wait(10s)
-  expect tally(first) == ["2 happy riders"] and tally(second) == ["2 happy riders"]
+  expect tally(first) == "2 happy riders" and tally(second) == "2 happy riders"
 }
 
 test "hints give a word at a time, and spell a phrase that pleases the rider" {
   tab = open_park()
   tab.click("Hint")
-  expect tab.texts(css(".hint")) == ["wild ······"]
+  expect hint(tab) == "wild ······"
   tab.click("Later riders")
-  expect tab.texts(css(".hint")) == [""]
+  expect hint(tab) == ""
   for _ in 0..4 { tab.click("Hint") }
   expect tab.is_disabled("Hint")
-  ride_to_the_end(tab, tab.texts(css(".hint"))[0])
+  ride_to_the_end(tab, hint(tab))
   expect tab.is_visible("Rider 13, pleased")
   tab.click("Earlier riders")
-  expect name(tab) == ["Pip"] and tab.is_disabled("Earlier riders")
+  expect rider_name(tab) == "Pip" and tab.is_disabled("Earlier riders")
 }
 
 test "answers that were saved on an earlier visit are read, and still please their riders" {
   tab = open_park()
-  tab.store(:local, "alphabet-coaster", `{"answers":[[0,"zebra"],[12,"your monks glide high"]]}`)
+  store_answers(tab, `{"answers":[[0,"zebra"],[12,"your monks glide high"]]}`)
   tab.reload()
-  expect name(tab) == ["Zed"] and tally(tab) == ["2 happy riders"]
+  expect rider_name(tab) == "Zed" and tally(tab) == "2 happy riders"
   tab.click("Later riders")
   tab.click("Rebuild “your monks glide high”")
-  tab.click("Ride")
-  tab.click("Skip to the end")
-  expect tab.is_visible("Next rider") and tally(tab) == ["2 happy riders"]
+  ride_and_skip(tab)
+  expect tab.is_visible("Next rider") and tally(tab) == "2 happy riders"
 }
 
 test "only a ride that pleases the rider is saved, and only for them" {
@@ -117,16 +115,16 @@ test "only a ride that pleases the rider is saved, and only for them" {
 
   // The first of these would please the first rider.
   for text in ["wild horses", "maze"] { ride_to_the_end(tab, text) }
-  expect tab.stored(:local, "alphabet-coaster") is none
+  expect stored_answers(tab) is none
   for text in ["Zebra!", "wild horses", "maze"] { ride_to_the_end(tab, text) }
-  expect tab.stored(:local, "alphabet-coaster") == `{"answers":[[1,"zebra"]]}`
+  expect stored_answers(tab) == `{"answers":[[1,"zebra"]]}`
 }
 
 test "progress that can't be read starts afresh" {
   tab = open_park()
-  tab.store(:local, "alphabet-coaster", "[nonsense")
+  store_answers(tab, "[nonsense")
   tab.reload()
-  expect name(tab) == ["Pip"] and tally(tab) == ["0 happy riders"]
+  expect rider_name(tab) == "Pip" and tally(tab) == "0 happy riders"
 }
 
 test "the queue moves on even if progress can't be saved" {
@@ -134,5 +132,5 @@ test "the queue moves on even if progress can't be saved" {
   tab.set_storage_full(true)
   ride_to_the_end(tab, "zebra")
   tab.click("Next rider")
-  expect name(tab) == ["Zed"]
+  expect rider_name(tab) == "Zed"
 }

@@ -1,5 +1,7 @@
 import test_tabs { BrowserTab, becomes_true, css }
-import ./visitor { open_park, ride_to_the_end }
+import ./visitor {
+  headline, open_park, ride_to_the_end, rider_name, stored_answers, tally, wishes, zebra_dare,
+}
 
 with test_tabs
 
@@ -27,30 +29,29 @@ test "a dare asks for what its ride did, and doesn't count as one of the queue" 
   expect not address.contains("goose")
 
   tab.visit(address)
-  expect tab.texts(css(".rider h2")) == ["A friend"]
-  expect tab.texts(css(".wish")) == [
+  expect rider_name(tab) == "A friend"
+  expect wishes(tab) == [
     "Exactly 3 big drops",
     "A gentle finish, under 40 km/h",
     "A hilltop crawl, under 25 km/h",
     "At least 15 letters",
   ]
   ride_to_the_end(tab, "wild goose chases")
-  expect tab.texts(css(".tally")) == ["0 happy riders"]
+  expect tally(tab) == "0 happy riders"
   tab.click("Next rider")
-  expect tab.texts(css(".rider h2")) == ["Pip"] and tab.count(css(".report h2")) == 0
+  expect rider_name(tab) == "Pip" and headline(tab) == []
 }
 
 test "a ride for a friend isn't saved, even if it would please the rider who's waiting" {
-  // This is "zebra", which has the two big drops that Pip wants.
-  tab = open_park("/?dare=7a65627261")
+  tab = open_park("/?{zebra_dare}")
   ride_to_the_end(tab, "zebra")
-  expect tab.is_visible("Next rider") and tab.stored(:local, "alphabet-coaster") is none
+  expect tab.is_visible("Next rider") and stored_answers(tab) is none
 }
 
 test "a dare that nobody could meet is turned away" {
   // This is "maze", which stalls.
   tab = open_park("/?dare=6d617a65")
-  expect tab.texts(css(".rider h2")) == ["Pip"]
+  expect rider_name(tab) == "Pip"
   expect tab.has_text(css(".toast"), "That dare's link is damaged")
 }
 
@@ -69,8 +70,8 @@ test "a link's phrase goes ahead of the one that the tab had, and can be typed o
 }
 
 test "a dare is still there after some typing and a reload" {
-  tab = open_park("/?dare=7a65627261")
+  tab = open_park("/?{zebra_dare}")
   tab.type("Your phrase", "we")
   tab.reload()
-  expect tab.texts(css(".rider h2")) == ["A friend"]
+  expect rider_name(tab) == "A friend"
 }

@@ -1,4 +1,5 @@
 import test_tabs { BrowserTab, TestColor, becomes_true, css, role, wait }
+import ./colors { cream, gold, mint, night, pink, red, timber, violet, white }
 import ./visitor { open_park, ride_to_the_end }
 
 with test_tabs
@@ -27,16 +28,6 @@ test "the picture is enlarged, and saved under the name of its phrase" {
   tab.click("Close")
   expect not tab.is_visible(role(:dialog, "Your picture"))
 }
-
-const pink = TestColor { r: 255, g: 122, b: 138, a: 255 }
-const mint = TestColor { r: 79, g: 227, b: 193, a: 255 }
-const red = TestColor { r: 240, g: 67, b: 90, a: 255 }
-const gold = TestColor { r: 255, g: 209, b: 102, a: 255 }
-const timber = TestColor { r: 185, g: 138, b: 106, a: 255 }
-const cream = TestColor { r: 255, g: 243, b: 220, a: 255 }
-const night = TestColor { r: 23, g: 18, b: 58, a: 255 }
-const violet = TestColor { r: 84, g: 72, b: 143, a: 255 }
-const white = TestColor { r: 255, g: 255, b: 255, a: 255 }
 
 // The enlarged picture, which is read in the 1200 by 720 units that it's drawn in.
 data Enlarged { tab: BrowserTab, scale: F64 }

@@ -1,16 +1,11 @@
 // These read the drawings back, at places that were worked out by hand.
 import test_tabs { BrowserTab, TestColor, css, wait }
-import ./visitor { open_park, ride_to_the_end }
+import ./colors { gold, gray, mint, pink, red }
+import ./visitor { ask_about, choose_repair, is_in_window, open_park, ride_to_the_end }
 
 with test_tabs
 
 const stage = css(".stage canvas")
-
-const pink = TestColor { r: 255, g: 122, b: 138, a: 255 }
-const mint = TestColor { r: 79, g: 227, b: 193, a: 255 }
-const gray = TestColor { r: 141, g: 135, b: 171, a: 255 }
-const red = TestColor { r: 240, g: 67, b: 90, a: 255 }
-const gold = TestColor { r: 255, g: 209, b: 102, a: 255 }
 
 // With less motion the camera stays still, on a canvas of 1280 by 440.
 fn open_still_park() -> BrowserTab {
@@ -102,27 +97,21 @@ test "the picture shows the track that was ridden" {
   expect tab.color_at(picture, (24.0 + 10.2 * 80.0) * scale, (474.0 - 14.0 * 15.0) * scale) == mint
 }
 
-fn is_track_in_view(tab: BrowserTab, window_height: Int) -> Bool {
-  box = tab.bounding_box(stage)
-  box.y >= 0.0 and box.y + box.height <= F64(window_height)
-}
-
 fn scroll_page(tab: BrowserTab, down: F64) { tab.scroll_by(css("#phrase"), 0.0, down) }
 
 test "on a phone, pressing Ride brings the track into view, and the player can scroll away" {
   tab = open_park()
   tab.resize(375, 553)
-  ride_to_the_end(tab, "fish and chips")
-  tab.click("Ask the mechanic")
-  tab.click(css(".repaired", text: "which and chips"))
+  ask_about(tab, "fish and chips")
+  choose_repair(tab, "which and chips")
   scroll_page(tab, tab.bounding_box("Ride").y)
-  expect not is_track_in_view(tab, 553)
+  expect not is_in_window(tab, stage, 375, 553)
   tab.click("Ride")
-  expect is_track_in_view(tab, 553)
+  expect is_in_window(tab, stage, 375, 553)
 
   scroll_page(tab, 200.0)
   wait(1s)
-  expect not is_track_in_view(tab, 553) and tab.is_visible("Skip to the end")
+  expect not is_in_window(tab, stage, 375, 553) and tab.is_visible("Skip to the end")
 }
 
 test "on a phone on its side, Enter brings the track into view" {
@@ -130,10 +119,10 @@ test "on a phone on its side, Enter brings the track into view" {
   tab.resize(844, 340)
   tab.type("Your phrase", "zebra")
   scroll_page(tab, tab.bounding_box("Ride").y)
-  expect not is_track_in_view(tab, 340)
+  expect not is_in_window(tab, stage, 844, 340)
   tab.press("enter")
   wait(1s)
-  expect is_track_in_view(tab, 340)
+  expect is_in_window(tab, stage, 844, 340)
 }
 
 test "on a desktop, Ride doesn't scroll the page" {
@@ -155,9 +144,9 @@ test "wherever the page is scrolled to, a ride starts in view, and moves nothing
       tab.focus(control)
       tab.scroll_by(css("main"), 0.0, -2000.0)
       tab.scroll_by(css("main"), 0.0, down)
-      (was_in_view, before) = (is_track_in_view(tab, height), tab.bounding_box(stage))
+      (was_in_view, before) = (is_in_window(tab, stage, width, height), tab.bounding_box(stage))
       tab.press(key)
-      expect is_track_in_view(tab, height) and tab.is_visible("Skip to the end")
+      expect is_in_window(tab, stage, width, height) and tab.is_visible("Skip to the end")
       if was_in_view { expect tab.bounding_box(stage) == before }
     }
   }
