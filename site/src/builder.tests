@@ -1,12 +1,13 @@
-import test_tabs { BrowserTab, css, role }
-import ./visitor { open_park, store_answers, zebra_dare }
+import test_tabs { css, role }
+import ./edits { Edit, make_edit }
+import ./visitor { offered, open_park, zebra_dare }
 
 with test_tabs
 
 test "a suggestion finishes the word that's being typed" {
   tab = open_park()
   tab.type("Your phrase", "the zebr")
-  expect tab.texts(css(".suggestion span")) == ["zebra", "zebras"]
+  expect offered(tab) == ["zebra", "zebras"]
   expect tab.texts(css(".suggestion small")) == ["too high", "too high"]
   tab.press("down")
   tab.press("enter")
@@ -55,7 +56,7 @@ test "no new word is offered once the car has stalled" {
 test "a word that's begun after a stall can be finished, and is marked" {
   tab = open_park()
   tab.type("Your phrase", "maze fe")
-  expect tab.texts(css(".suggestion span")).has("fed")
+  expect offered(tab).has("fed")
   expect tab.texts(css(".suggestion small")) == List.filled(5, Text("stalls earlier"))
 }
 
@@ -96,34 +97,15 @@ test "the phrase is still there after a reload" {
   expect tab.value("Your phrase") == "Young pirates, sail fa"
 }
 
-type Edit = typing | clearing | suggestion | word_list | rebuilding
-
-fn make(tab: BrowserTab, change: Edit) {
-  match change {
-    :typing => tab.type("Your phrase", " Wé zoom, ")
-    :clearing => tab.type("Your phrase", "")
-    :suggestion => for key in ["down", "down", "enter"] { tab.press_in("Your phrase", key) }
-    :word_list => {
-      tab.click("Word list")
-      tab.click("Add aboard")
-    }
-    :rebuilding => {
-      tab.click("Rider 2, pleased")
-      tab.click("Rebuild “zebra”")
-    }
-  }
-}
-
 test "a reload keeps the phrase, however it was made and however the page was opened" {
   set_time_limit(4m)
   tab = open_park(each("/", "/?ride=the-moon", "/?{zebra_dare}"))
-  store_answers(tab, `{"answers":[[1,"zebra"]]}`)
-  for change in Edit.all {
+  for way in Edit.all {
     before = tab.value("Your phrase")
-    make(tab, change)
+    make_edit(tab, way)
     made = tab.value("Your phrase")
     tab.reload()
-    expect made != before and tab.value("Your phrase") == made
+    expect (made == before) == (way == :putting_back) and tab.value("Your phrase") == made
   }
 }
 
@@ -141,7 +123,7 @@ test "going back to an earlier word offers ways to finish that word" {
   tab.type("Your phrase", "wild goo chase")
   for _ in " chase".bytes { tab.press("left") }
   tab.press("s")
-  expect tab.texts(css(".suggestion span")) == ["goose"]
+  expect offered(tab) == ["goose"]
   tab.press("down")
   tab.press("enter")
   expect tab.value("Your phrase") == "wild goose chase"
@@ -159,7 +141,7 @@ test "a suggestion finishes the word at the caret, and changes nothing else" {
     for _ in (rest + after).chars { tab.press("left") }
     tab.press(key)
     tab.press("down")
-    expect tab.texts(css(".suggestion span")) == ["zebra", "zebras"]
+    expect offered(tab) == ["zebra", "zebras"]
     tab.press("enter")
 
     // The caret is left after the word, and after a space if that's the end of the phrase.

@@ -1,12 +1,11 @@
 import random
 import test_tabs { BrowserTab, css }
-import ./visitor { choose_repair, has_repair_lists, open_park, ride_and_ask, store_answers }
+import ./edits { Edit, make_edit }
+import ./visitor { has_repair_lists, offered, open_park, ride_and_ask }
 
 with test_tabs
 
 const field = css("#phrase")
-
-fn offered(tab: BrowserTab) -> List<Text> { tab.texts(css(".suggestion span")) }
 
 fn click_at(tab: BrowserTab, x: F64) {
   tab.point_at(field, x, 25.0)
@@ -106,28 +105,6 @@ test "however the caret moves, only the word that it's at is offered for, or cha
   expect picks >= 3
 }
 
-// The ways in which the page, and not the keyboard, changes the text in the field.
-type Rewrite = repair | putting_back | rebuilding | word_list | suggestion
-
-fn rewrite(tab: BrowserTab, way: Rewrite) {
-  match way {
-    :repair | :putting_back => {
-      ride_and_ask(tab)
-      choose_repair(tab, "wish and chip")
-      if way == :putting_back { tab.click("Put mine back") }
-    }
-    :rebuilding => {
-      store_answers(tab, `{"answers":[[0,"maze"]]}`)
-      tab.click("Rebuild “maze”")
-    }
-    :word_list => {
-      tab.click("Word list")
-      tab.click("Add aboard")
-    }
-    :suggestion => tab.click(css(".suggestion span", text: "chips"))
-  }
-}
-
 fn expect_undo_and_redo_to_change_nothing(tab: BrowserTab) {
   before = tab.screen()
   for key in ["ctrl+z", "ctrl+z", "ctrl+z", "ctrl+shift+z", "ctrl+shift+z"] {
@@ -143,7 +120,7 @@ test "however the page rewrote the field, undo changes nothing but what's typed 
 
   // Undoing this cut would put its text back, beside whatever the field has by then.
   for key in ["ctrl+a", "ctrl+x", "ctrl+v"] { tab.press(key) }
-  rewrite(tab, each(Rewrite.all))
+  make_edit(tab, each(Edit.all.filter(way => way.is_rewrite)))
   rewritten = tab.value(field)
   expect_undo_and_redo_to_change_nothing(tab)
   ride_and_ask(tab)

@@ -50,6 +50,7 @@ fn only_text(tab: BrowserTab, selector: Str) -> Text {
 }
 
 pub fn wishes(tab: BrowserTab) -> List<Text> { tab.texts(css(".wish")) }
+pub fn offered(tab: BrowserTab) -> List<Text> { tab.texts(css(".suggestion span")) }
 pub fn headline(tab: BrowserTab) -> List<Text> { tab.texts(css(".report h2")) }
 pub fn has_repair_lists(tab: BrowserTab) -> Bool { tab.count(css("#repairs")) > 0 }
 pub fn track_name(tab: BrowserTab) -> Text? { tab.attribute(css(".stage canvas"), "aria-label") }
