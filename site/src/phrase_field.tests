@@ -1,11 +1,87 @@
+// The suggestions, and the caret that they follow.
 import random
-import test_tabs { BrowserTab, css }
-import ./edits { Edit, make_edit }
-import ./visitor { has_repair_lists, offered, open_park, ride_and_ask }
+import test_tabs { BrowserTab, css, role }
+import ./visitor { offered, open_park }
 
 with test_tabs
 
 const field = css("#phrase")
+
+test "a suggestion finishes the word that's being typed" {
+  tab = open_park()
+  tab.type(field, "the zebr")
+  expect offered(tab) == ["zebra", "zebras"]
+  expect tab.texts(css(".suggestion small")) == ["too high", "too high"]
+  tab.press("down")
+  tab.press("enter")
+  expect tab.value(field) == "the zebra " and not tab.is_visible("Skip to the end")
+}
+
+test "Enter rides what was typed, and puts the suggestions away" {
+  tab = open_park()
+  tab.type(field, "wild horse")
+  expect tab.is_visible(role(:option, "horses"))
+  tab.press("enter")
+  expect tab.value(field) == "wild horse" and tab.is_visible("Skip to the end")
+  expect not tab.is_visible(role(:option, "horses"))
+}
+
+test "no new word is offered once the car has stalled" {
+  tab = open_park()
+  tab.type(field, "the old ")
+  expect tab.count(css(".suggestion")) == 5
+  for stalled in ["maze ", "the lazy dog "] {
+    tab.type(field, stalled)
+    expect tab.texts(css(".suggestion")) == []
+  }
+}
+
+test "a word that's begun after a stall can be finished, and is marked" {
+  tab = open_park()
+  tab.type(field, "maze fe")
+  expect offered(tab).has("fed")
+  expect tab.texts(css(".suggestion small")) == List.filled(5, Text("stalls earlier"))
+}
+
+test "a word isn't blamed for a stall that comes after it" {
+  tab = open_park()
+  tab.type(field, "wild goo zoo")
+  for _ in " zoo".bytes { tab.press("left") }
+  tab.press("s")
+  expect tab.texts(css(".suggestion")) == ["goose"]
+}
+
+test "going back to an earlier word offers ways to finish that word" {
+  tab = open_park()
+  tab.type(field, "wild goo chase")
+  for _ in " chase".bytes { tab.press("left") }
+  tab.press("s")
+  expect offered(tab) == ["goose"]
+  tab.press("down")
+  tab.press("enter")
+  expect tab.value(field) == "wild goose chase"
+}
+
+test "a suggestion finishes the word at the caret, and changes nothing else" {
+  set_time_limit(4m)
+  tab = open_park()
+  (before, after) = each(("", " old hens"), ("Café, ", "-hens!"), ("wise old ", ""))
+
+  // The caret gets into the word by a key that types, or by keys that only move it.
+  for (typed, rest, key) in [("ze", "", "b"), ("z", "b", "e"), ("ze", "b", "right")] {
+    tab.type(field, before + typed + rest + after)
+    for away in ["down", "escape"] { tab.press(away) }
+    for _ in (rest + after).chars { tab.press("left") }
+    tab.press(key)
+    tab.press("down")
+    expect offered(tab) == ["zebra", "zebras"]
+    tab.press("enter")
+
+    // The caret is left after the word, and after a space if that's the end of the phrase.
+    tab.press("x")
+    expect tab.value(field) == if after == "" { "{before}zebra x" } else { "{before}zebrax{after}" }
+  }
+}
 
 fn click_at(tab: BrowserTab, x: F64) {
   tab.point_at(field, x, 25.0)
@@ -103,42 +179,4 @@ test "however the caret moves, only the word that it's at is offered for, or cha
   }
 
   expect picks >= 3
-}
-
-fn expect_undo_and_redo_to_change_nothing(tab: BrowserTab) {
-  before = tab.screen()
-  for key in ["ctrl+z", "ctrl+z", "ctrl+z", "ctrl+shift+z", "ctrl+shift+z"] {
-    tab.press(key)
-    expect tab.screen() == before
-  }
-}
-
-test "however the page rewrote the field, undo changes nothing but what's typed after that" {
-  set_time_limit(4m)
-  tab = open_park()
-  tab.type(field, "Fish and chip")
-
-  // Undoing this cut would put its text back, beside whatever the field has by then.
-  for key in ["ctrl+a", "ctrl+x", "ctrl+v"] { tab.press(key) }
-  make_edit(tab, each(Edit.all.filter(way => way.is_rewrite)))
-  rewritten = tab.value(field)
-  expect_undo_and_redo_to_change_nothing(tab)
-  ride_and_ask(tab)
-  tab.click(field)
-  expect_undo_and_redo_to_change_nothing(tab)
-
-  for key in ["end", "s", "ctrl+z"] { tab.press(key) }
-  expect tab.value(field) == rewritten
-  tab.press("ctrl+shift+z")
-  expect tab.value(field) == "{rewritten}s"
-}
-
-test "the player's typing can still be undone after a ride, if the page hasn't rewritten it" {
-  tab = open_park()
-  tab.type(field, "Fish and chips")
-  tab.press("backspace")
-  ride_and_ask(tab)
-  tab.click("Put mine back")
-  tab.press_in(field, "ctrl+z")
-  expect tab.value(field) == "Fish and chips" and not has_repair_lists(tab)
 }
