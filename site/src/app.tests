@@ -61,14 +61,6 @@ test "pressing Ride again starts over from the station" {
   expect tab.texts(css(".speed")) == ["Up we go…"]
 }
 
-test "the sound stays off after a reload" {
-  tab = open_park()
-  expect tab.attribute("Mute", "aria-pressed") == "false"
-  tab.click("Mute")
-  tab.reload()
-  expect tab.attribute("Mute", "aria-pressed") == "true"
-}
-
 test "the help opens and closes" {
   tab = open_park()
   tab.click("How it works")

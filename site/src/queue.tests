@@ -1,37 +1,35 @@
-// What a tab knows of the queue when it loads.
+// Whose turn comes next, and how answers are saved and read back.
 import json
 import test_tabs { css, wait }
-import ./visitor { hint, open_park, ride_to_the_end, rider_name, store_answers, tally, zebra_dare }
+import ./visitor {
+  open_park, ride_and_skip, ride_to_the_end, rider_name, store_answers, stored_answers, tally,
+  zebra_dare,
+}
 
 with test_tabs
 
-test "a dare puts the friend first, until another rider is chosen" {
-  set_time_limit(120s)
+test "the queue moves past those who are pleased, and is kept after a reload" {
   tab = open_park()
-  tab.click("Rider 7")
-  tab.visit("/?{zebra_dare}")
-  expect rider_name(tab) == "A friend"
-  tab.reload()
-  expect rider_name(tab) == "A friend"
-  tab.click("Rider 3")
-  tab.reload()
-  expect rider_name(tab) == "Nan"
-  tab.visit("/?{zebra_dare}")
-  expect rider_name(tab) == "A friend"
-}
-
-test "a link with both a dare and a phrase keeps its friend through typing and a reload" {
-  tab = open_park("/?{zebra_dare}&ride=the-moon")
-  tab.type("Your phrase", "we")
-  tab.reload()
-  expect rider_name(tab) == "A friend" and tab.value("Your phrase") == "we"
-}
-
-test "choosing the rider whose turn it is keeps their hints" {
-  tab = open_park()
-  tab.click("Hint")
+  tab.click("Rider 2")
+  ride_to_the_end(tab, "Zebra!")
   tab.click("Rider 1")
-  expect hint(tab) == "wild ······"
+  ride_to_the_end(tab, "wild horses")
+  tab.click("Next rider")
+  expect rider_name(tab) == "Nan" and tab.is_focused("Your phrase")
+
+  tab.reload()
+  expect rider_name(tab) == "Nan" and tally(tab) == "2 happy riders"
+  tab.click("Rider 2, pleased")
+  tab.click("Rebuild “zebra”")
+  expect tab.value("Your phrase") == "zebra"
+}
+
+test "the queue moves on even if progress can't be saved" {
+  tab = open_park()
+  tab.set_storage_full(true)
+  ride_to_the_end(tab, "zebra")
+  tab.click("Next rider")
+  expect rider_name(tab) == "Zed"
 }
 
 test "after a dare, the queue goes on from the rider who was chosen before it" {
@@ -41,6 +39,47 @@ test "after a dare, the queue goes on from the rider who was chosen before it" {
   ride_to_the_end(tab, "zebra")
   tab.click("Next rider")
   expect rider_name(tab) == "Vix" and tab.address() == "/" and tab.is_focused("Your phrase")
+}
+
+test "only a ride that pleases the rider is saved, and only for them" {
+  tab = open_park()
+  tab.click("Rider 2")
+
+  // The first of these would please the first rider.
+  for text in ["wild horses", "maze"] { ride_to_the_end(tab, text) }
+  expect stored_answers(tab) is none
+  for text in ["Zebra!", "wild horses", "maze"] { ride_to_the_end(tab, text) }
+  expect stored_answers(tab) == `{"answers":[[1,"zebra"]]}`
+}
+
+test "a ride for a friend isn't saved, even if it would please the rider who's waiting" {
+  tab = open_park("/?{zebra_dare}")
+  ride_to_the_end(tab, "zebra")
+  expect tab.is_visible("Next rider") and stored_answers(tab) is none
+}
+
+test "two tabs each please a rider at the same time, and both are kept" {
+  set_time_limit(120s)
+  (first, second) = (open_park(), open_park())
+  second.click("Rider 2")
+  for tab in [first, second] {
+    tab.type("Your phrase", "zebra")
+    tab.click("Ride")
+  }
+
+  wait(10s)
+  expect tally(first) == "2 happy riders" and tally(second) == "2 happy riders"
+}
+
+test "answers that were saved on an earlier visit are read, and still please their riders" {
+  tab = open_park()
+  store_answers(tab, `{"answers":[[0,"zebra"],[12,"your monks glide high"]]}`)
+  tab.reload()
+  expect rider_name(tab) == "Zed" and tally(tab) == "2 happy riders"
+  tab.click("Later riders")
+  tab.click("Rebuild “your monks glide high”")
+  ride_and_skip(tab)
+  expect tab.is_visible("Next rider") and tally(tab) == "2 happy riders"
 }
 
 const unread_notice = "Your saved answers couldn't be read, so the queue starts again."

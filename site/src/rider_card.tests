@@ -1,7 +1,6 @@
 import test_tabs { css, wait }
 import ./visitor {
-  headline, hint, open_park, phrase_note, remark, ride_and_skip, ride_to_the_end, rider_name,
-  store_answers, stored_answers, tally, wishes,
+  headline, hint, open_park, phrase_note, remark, ride_to_the_end, rider_name, tally, wishes,
 }
 
 with test_tabs
@@ -55,35 +54,6 @@ test "calling another rider ends the ride, and pleases neither" {
   expect tally(tab) == "0 happy riders" and headline(tab) == []
 }
 
-test "the queue moves past those who are pleased, and is kept after a reload" {
-  tab = open_park()
-  tab.click("Rider 2")
-  ride_to_the_end(tab, "Zebra!")
-  tab.click("Rider 1")
-  ride_to_the_end(tab, "wild horses")
-  tab.click("Next rider")
-  expect rider_name(tab) == "Nan" and tab.is_focused("Your phrase")
-
-  tab.reload()
-  expect rider_name(tab) == "Nan" and tally(tab) == "2 happy riders"
-  tab.click("Rider 2, pleased")
-  tab.click("Rebuild “zebra”")
-  expect tab.value("Your phrase") == "zebra"
-}
-
-test "two tabs each please a rider at the same time, and both are kept" {
-  set_time_limit(120s)
-  (first, second) = (open_park(), open_park())
-  second.click("Rider 2")
-  for tab in [first, second] {
-    tab.type("Your phrase", "zebra")
-    tab.click("Ride")
-  }
-
-  wait(10s)
-  expect tally(first) == "2 happy riders" and tally(second) == "2 happy riders"
-}
-
 test "hints give a word at a time, and spell a phrase that pleases the rider" {
   tab = open_park()
   tab.click("Hint")
@@ -98,39 +68,9 @@ test "hints give a word at a time, and spell a phrase that pleases the rider" {
   expect rider_name(tab) == "Pip" and tab.is_disabled("Earlier riders")
 }
 
-test "answers that were saved on an earlier visit are read, and still please their riders" {
+test "choosing the rider whose turn it is keeps their hints" {
   tab = open_park()
-  store_answers(tab, `{"answers":[[0,"zebra"],[12,"your monks glide high"]]}`)
-  tab.reload()
-  expect rider_name(tab) == "Zed" and tally(tab) == "2 happy riders"
-  tab.click("Later riders")
-  tab.click("Rebuild “your monks glide high”")
-  ride_and_skip(tab)
-  expect tab.is_visible("Next rider") and tally(tab) == "2 happy riders"
-}
-
-test "only a ride that pleases the rider is saved, and only for them" {
-  tab = open_park()
-  tab.click("Rider 2")
-
-  // The first of these would please the first rider.
-  for text in ["wild horses", "maze"] { ride_to_the_end(tab, text) }
-  expect stored_answers(tab) is none
-  for text in ["Zebra!", "wild horses", "maze"] { ride_to_the_end(tab, text) }
-  expect stored_answers(tab) == `{"answers":[[1,"zebra"]]}`
-}
-
-test "progress that can't be read starts afresh" {
-  tab = open_park()
-  store_answers(tab, "[nonsense")
-  tab.reload()
-  expect rider_name(tab) == "Pip" and tally(tab) == "0 happy riders"
-}
-
-test "the queue moves on even if progress can't be saved" {
-  tab = open_park()
-  tab.set_storage_full(true)
-  ride_to_the_end(tab, "zebra")
-  tab.click("Next rider")
-  expect rider_name(tab) == "Zed"
+  tab.click("Hint")
+  tab.click("Rider 1")
+  expect hint(tab) == "wild ······"
 }

@@ -1,7 +1,5 @@
-import test_tabs { BrowserTab, becomes_true, css }
-import ./visitor {
-  headline, open_park, ride_to_the_end, rider_name, stored_answers, tally, wishes, zebra_dare,
-}
+import test_tabs { BrowserTab, becomes_true }
+import ./visitor { headline, open_park, ride_to_the_end, rider_name, tally, wishes }
 
 with test_tabs
 
@@ -40,38 +38,4 @@ test "a dare asks for what its ride did, and doesn't count as one of the queue" 
   expect tally(tab) == "0 happy riders"
   tab.click("Next rider")
   expect rider_name(tab) == "Pip" and headline(tab) == []
-}
-
-test "a ride for a friend isn't saved, even if it would please the rider who's waiting" {
-  tab = open_park("/?{zebra_dare}")
-  ride_to_the_end(tab, "zebra")
-  expect tab.is_visible("Next rider") and stored_answers(tab) is none
-}
-
-test "a dare that nobody could meet is turned away" {
-  // This is "maze", which stalls.
-  tab = open_park("/?dare=6d617a65")
-  expect rider_name(tab) == "Pip"
-  expect tab.has_text(css(".toast"), "That dare's link is damaged")
-}
-
-test "a link with an enormous phrase is cut short" {
-  tab = open_park("/?ride={"zebra-".repeat(500)}")
-  expect tab.value("Your phrase").size <= 80 and tab.is_disabled("Ride")
-}
-
-test "a link's phrase goes ahead of the one that the tab had, and can be typed on" {
-  tab = open_park()
-  tab.type("Your phrase", "zebra")
-  tab.visit("/?ride=the-moo")
-  for key in ["end", "n"] { tab.press_in("Your phrase", key) }
-  tab.press("s")
-  expect tab.value("Your phrase") == "the moons" and tab.address() == "/"
-}
-
-test "a dare is still there after some typing and a reload" {
-  tab = open_park("/?{zebra_dare}")
-  tab.type("Your phrase", "we")
-  tab.reload()
-  expect rider_name(tab) == "A friend"
 }

@@ -45,3 +45,11 @@ test "Mute takes effect in the middle of a ride, and lasts through a reload" {
   watch_ride(tab, "zebra")
   expect heard > 0 and Speaker.start.calls.size == heard
 }
+
+test "the sound stays off after a reload" {
+  tab = open_park()
+  expect tab.attribute("Mute", "aria-pressed") == "false"
+  tab.click("Mute")
+  tab.reload()
+  expect tab.attribute("Mute", "aria-pressed") == "true"
+}
