@@ -13,6 +13,10 @@ test "a link's phrase goes ahead of the one that the tab had, and can be typed o
   expect tab.value("Your phrase") == "the moons" and tab.address() == "/"
 }
 
+test "a link's phrase is put in lower case, with spaces between its words" {
+  expect open_park("/?ride=Wild,GOOSE--chase!").value("Your phrase") == "wild goose chase"
+}
+
 test "a link with an enormous phrase is cut short" {
   tab = open_park("/?ride={"zebra-".repeat(500)}")
   expect tab.value("Your phrase").size <= 80 and tab.is_disabled("Ride")
@@ -45,6 +49,20 @@ test "a link with both a dare and a phrase keeps its friend through typing and a
   tab.type("Your phrase", "we")
   tab.reload()
   expect rider_name(tab) == "A friend" and tab.value("Your phrase") == "we"
+}
+
+test "choosing a rider takes the dare out of the address, and typing takes the phrase out" {
+  tab = open_park("/?{zebra_dare}&ride=the-moon")
+  tab.click("Rider 3")
+  expect tab.address() == "/?ride=the-moon" and tab.value("Your phrase") == "the moon"
+  tab.type("Your phrase", "we")
+  expect tab.address() == "/"
+}
+
+test "the part of a link that stays in the address is still encoded" {
+  tab = open_park("/?{zebra_dare}&ride=we%26dare%3D7")
+  tab.click("Rider 3")
+  expect tab.address() == "/?ride=we%26dare%3D7"
 }
 
 test "a dare that nobody could meet is turned away" {

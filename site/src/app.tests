@@ -1,7 +1,22 @@
 import test_tabs { css, wait }
-import ./visitor { headline, open_park, phrase_note, ride_to_the_end }
+import ./visitor {
+  ask_about, headline, open_park, phrase_note, remark, ride_and_skip, ride_to_the_end, rider_name,
+  track_name, wishes,
+}
 
 with test_tabs
+
+test "the first ride in README.md goes as it says" {
+  tab = open_park()
+  expect rider_name(tab) == "Pip" and wishes(tab) == ["Exactly 2 big drops"]
+  ask_about(tab, "wild zebra")
+  expect headline(tab) == ["The car stalled before the Z in “zebra”."]
+  tab.click(css(".to-grant-more .repaired", text: "wild bear"))
+  ride_and_skip(tab)
+  expect remark(tab) == "“Perfect. My knees are still wobbling.”"
+  tab.click("Next rider")
+  expect rider_name(tab) == "Zed"
+}
 
 test "the first phrase is hauled up, pauses, and gets home" {
   tab = open_park()
@@ -37,6 +52,15 @@ test "a phrase that starts uphill, or runs out of energy, gets its own advice" {
   expect tab.has_text(css(".report"), "The second letter has to be lower")
   ride_to_the_end(tab, "cab a a a a a a")
   expect tab.has_text(css(".report"), "Friction had taken all its energy.")
+}
+
+test "if no start is high enough, the advice is a shorter phrase, and no phrase is no track" {
+  tab = open_park()
+  ride_to_the_end(tab, "cab a a a a a zoo")
+  expect headline(tab) == ["The car stalled before the Z in “zoo”."]
+  expect tab.is_visible("Friction had taken all its energy. Try a shorter phrase.")
+  tab.type("Your phrase", "")
+  expect track_name(tab) == "An empty fairground"
 }
 
 test "typing ends a ride, and clears its report" {

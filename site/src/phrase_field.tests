@@ -43,6 +43,13 @@ test "a word that's begun after a stall can be finished, and is marked" {
   expect tab.texts(css(".suggestion small")) == List.filled(5, Text("stalls earlier"))
 }
 
+test "a word that the phrase has no room for comes last, and is marked" {
+  tab = open_park()
+  tab.type(field, "young dragons breathe fire again cam")
+  expect tab.texts(css(".suggestion"))
+    == ["came", "camp", "camel too long", "camps too long", "camels too long"]
+}
+
 test "a word isn't blamed for a stall that comes after it" {
   tab = open_park()
   tab.type(field, "wild goo zoo")

@@ -74,3 +74,23 @@ test "choosing the rider whose turn it is keeps their hints" {
   tab.click("Rider 1")
   expect hint(tab) == "wild ······"
 }
+
+test "a rider's remark says whether they got what they asked for" {
+  tab = open_park()
+  for (phrase, said) in [
+    ("wild", "“That was fun, but it's not quite what I asked for.”"),
+    ("zebra", "“Perfect. My knees are still wobbling.”"),
+    ("wild horses", "“Just what I asked for. I'm telling everyone.”"),
+  ] {
+    ride_to_the_end(tab, phrase)
+    expect remark(tab) == said
+  }
+}
+
+test "every wish is measured, even a hilltop crawl on a ride that has no hilltop" {
+  tab = open_park()
+  tab.click("Rider 10")
+  ride_to_the_end(tab, "wall")
+  expect tab.texts(css(".measure")) == ["1 big drop", "no hilltop", "yes", "72 km/h"]
+  expect tab.texts(css(".met .measure")) == ["yes"]
+}

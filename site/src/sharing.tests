@@ -19,6 +19,20 @@ test "a link opens the same ride" {
   expect tab.value("Your phrase") == "the lazy dog"
 }
 
+test "each button copies its link, and says so" {
+  tab = open_park()
+  ride_to_the_end(tab, "Wild horses!")
+  (button, link, notice) = each(
+    ("Copy link", "/?ride=wild-horses", "Copied a link to this ride."),
+    (
+      "Dare a friend",
+      "/?dare=77696c6420686f72736573",
+      "Copied a link that dares a friend to match this ride.",
+    ),
+  )
+  expect copied_by(tab, button) == link and tab.is_visible(notice)
+}
+
 test "a dare asks for what its ride did, and doesn't count as one of the queue" {
   set_time_limit(120s)
   tab = open_park()

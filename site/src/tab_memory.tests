@@ -36,6 +36,14 @@ test "each tab keeps its own phrase" {
   expect first.value("Your phrase") == "the moon" and second.value("Your phrase") == "zebra"
 }
 
+test "a link's phrase that wasn't changed isn't carried on to the next link" {
+  tab = open_park()
+  tab.type("Your phrase", "weird robot dance")
+  tab.visit("/?ride=zebra")
+  tab.visit("/")
+  expect tab.value("Your phrase") == "weird robot dance"
+}
+
 test "each tab keeps the rider who was chosen in it through a reload" {
   set_time_limit(120s)
   first = open_park()
@@ -113,6 +121,21 @@ test "a reload keeps the rider and the phrase, however the one was chosen and th
 }
 
 fn on_show(tab: BrowserTab) -> (Text, Text) { (rider_name(tab), tab.value("Your phrase")) }
+
+// A tab may stay open through a release, so these keys and their texts mustn't change.
+test "what an earlier release kept in a tab is read back" {
+  tab = open_park()
+  own_key = tab.stored_keys(:session).first_where(key => key.starts_with("alphabet-coaster-page-"))
+    else panic("the page has saved its own copy")
+  tab.visit("/?later")
+  tab.store(:session, own_key, `{"phrase":"the moon","choice":6}`)
+  tab.store(:session, "alphabet-coaster-phrase", `"yard"`)
+  tab.store(:session, "alphabet-coaster-rider", "2")
+  tab.reload()
+  expect on_show(tab) == ("Nan", "yard")
+  tab.back()
+  expect on_show(tab) == ("Vix", "the moon")
+}
 
 test "Back and Forward show each page's own rider and phrase, and a reload keeps them" {
   set_time_limit(120s)

@@ -1,4 +1,4 @@
-import test_tabs { css }
+import test_tabs { css, role }
 import ./visitor { open_park }
 
 with test_tabs
@@ -11,6 +11,17 @@ test "the word list is searched, and a word from it is added to the phrase" {
   expect tab.texts(css("tbody td")) == ["zebras", "6", "Z", "A", "2"]
   tab.click("Add zebras")
   expect tab.value("Your phrase") == "the zebras" and tab.is_focused("Your phrase")
+}
+
+test "the word list is sorted by letters, either way" {
+  tab = open_park()
+  tab.click("Word list")
+  tab.type("Search the words", "zoo")
+  for (first, last) in [("zoo", "zooming"), ("zooming", "zoo")] {
+    tab.click(role(:button, "Letters"))
+    listed = tab.texts(css(".pick"))
+    expect listed.size == 8 and listed[0] == first and listed[7] == last
+  }
 }
 
 test "the word list can leave out what the car couldn't clear" {
