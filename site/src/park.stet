@@ -1,5 +1,4 @@
 // The page's state: the phrase that's being built, and the car's trip along it.
-import router
 import ./address
 import ./queue
 import ./rules/mechanic { Row }
@@ -14,10 +13,7 @@ import ./tab_memory
 // A hidden tab gets no frames, so a longer gap between two of them counts as this many seconds.
 const longest_frame = 0.25
 
-// This is room for the longest phrase with its spaces, and for some overflow to trim.
-pub const longest_text = 80
-
-var plot = Plot(first_text())
+var plot = Plot(address.linked_text() else tab_memory.kept.phrase)
 pub var shows_reach = false
 pub var seconds = 0.0
 
@@ -38,11 +34,6 @@ pub live is_pleased = @finished is some(tried) and queue.rider.request.is_met_by
 // A row's count of wishes is for the rider whose turn it is.
 tested claim if @visit is some(current) { current.repairs.wishes == queue.rider.request.wishes }
 
-fn first_text() -> Text {
-  shared = router.query("ride") else return tab_memory.kept.phrase
-  phrase.words_in(shared.first_bytes(longest_text)).join(" ")
-}
-
 pub fn set_text(typed: Str) {
   @plot = Plot(typed)
   remember_text()
@@ -50,7 +41,7 @@ pub fn set_text(typed: Str) {
 
 fn remember_text() {
   tab_memory.keep_phrase(@plot.text)
-  address.forget_phrase()
+  address.forget(:ride)
 }
 
 pub fn ask_mechanic() { @plot.ask_mechanic(queue.rider.request) }

@@ -2,6 +2,7 @@
 import browser
 import widgets/combobox
 import ./park
+import ./rules/phrase
 import ./rules/suggestions { Suggestion }
 import ./word_shape { WordShape }
 
@@ -75,7 +76,7 @@ pub view PhraseField() {
       aria-controls={@list.id}
       aria-activedescendant={@list.active_id}
       placeholder="Type a phrase"
-      maxlength={park.longest_text}
+      maxlength={phrase.longest_text}
       autocomplete="off"
       autocapitalize="none"
       spellcheck="false"

@@ -1,9 +1,7 @@
 // The page's state for the riders: whose turn it is, and who has been pleased.
-import router
 import storage
 import widgets/toasts
 import ./address
-import ./rules/dares
 import ./rules/progress { Answer, Progress }
 import ./rules/ride { Ride }
 import ./rules/riders { Rider }
@@ -15,7 +13,7 @@ pub var number: Size = saved_choice() else first_waiting(0)
 pub var hints_given = 0
 
 // A friend who sent a dare goes ahead of the queue.
-var friend: Rider? = dares.rider_for(router.query("dare") else "")
+var friend: Rider? = address.daring_friend()
 
 pub live rider = @friend else riders.rider_at(@number)
 pub live saved_answer: Text? = if @friend is none { answer_for(@number) } else { none }
@@ -33,7 +31,7 @@ task warn_of_lost_answers {
 }
 
 task warn_of_damaged_dare {
-  if router.query("dare") is not none and @friend is none {
+  if address.has(:dare) and @friend is none {
     toasts.show("That dare's link is damaged, so here's the usual queue.", kind: :warning)
   }
 }
@@ -61,7 +59,7 @@ pub fn call(position: Size) {
   @number = position
   @friend = none
   tab_memory.keep_choice(position)
-  address.forget_dare()
+  address.forget(:dare)
 }
 
 pub fn give_hint() { @hints_given += 1 }

@@ -2,6 +2,7 @@
 import icons { Icon }
 import ./park
 import ./queue
+import ./rules/phrase
 import ./rules/request { Wish }
 import ./rules/riders
 import ./rules/wording
@@ -60,7 +61,7 @@ view Offers() {
       </button>
     } else if queue.saved_answer is some(saved) {
       // One that was edited by hand could be too long to draw.
-      answer = saved.first_bytes(park.longest_text)
+      answer = phrase.cut_to_fit(saved)
       <button class="small" on.click={park.set_text(answer)}>"Rebuild “{answer}”"</button>
     } else {
       <button

@@ -2,7 +2,7 @@
 import browser
 import icons { Icon }
 import widgets/toasts
-import ./rules/dares
+import ./address
 import ./rules/ride { Ride }
 
 // Links are copied through this port, so that a test can refuse them as a browser may.
@@ -21,7 +21,7 @@ pub BrowserCopier is Copier {
 pub view ShareButtons(ride: Ride) {
   <button
     class="small"
-    on.click={await copy_link("ride={ride.phrase.words.join("-")}", "Copied a link to this ride.")}
+    on.click={await copy_link(address.link_to_ride(ride.phrase), "Copied a link to this ride.")}
   >
     <Icon name={icons.link}/>
     "Copy link"
@@ -31,7 +31,7 @@ pub view ShareButtons(ride: Ride) {
       class="small"
       on.click={
         await copy_link(
-          "dare={dares.code_for(ride.phrase)}",
+          address.link_to_dare(ride.phrase),
           "Copied a link that dares a friend to match this ride.",
         )
       }
@@ -42,8 +42,7 @@ pub view ShareButtons(ride: Ride) {
   }
 }
 
-fn copy_link(take query: Text, take notice: Text) {
-  link = "{window.location.origin}{window.location.pathname}?{query}"
+fn copy_link(take link: Text, take notice: Text) {
   if await Copier.write(link) is :copied {
     toasts.show(notice, kind: :success)
   } else {

@@ -5,6 +5,9 @@ import ./words
 pub const fewest_letters = 2
 pub const most_letters = 32
 
+// In bytes. This is room for the longest phrase with its spaces, and for some overflow to trim.
+pub const longest_text = 80
+
 pub type Problem = empty | unlisted(word: Text) | too_short | too_long(excess: Int)
 
 pub type Phrase { pub readonly words: List<Text>, pub readonly levels: List<letters.Level> }
@@ -53,6 +56,9 @@ pub fn problem_with(text: Str) -> Problem? {
   _ = Phrase(text) catch problem { return problem }
   none
 }
+
+// Text that didn't come through the field could be too long to draw.
+pub fn cut_to_fit(text: Str) -> Text { text.first_bytes(longest_text) }
 
 // Splits text at spaces and punctuation, in lower case. Any other sign stays in its word, so that
 // "r2d2" or "café" is refused and not quietly built from some of its letters.
