@@ -9,7 +9,7 @@ import ./tab_memory
 
 live progress = storage.slot("alphabet-coaster", Progress(), from_text: Progress.from_saved)
 
-pub var number: Size = saved_choice() else first_waiting(0)
+pub var number: Size = tab_memory.kept.choice else first_waiting(0)
 pub var hints_given = 0
 
 // A friend who sent a dare goes ahead of the queue.
@@ -34,12 +34,6 @@ task warn_of_damaged_dare {
   if address.has(:dare) and @friend is none {
     toasts.show("That dare's link is damaged, so here's the usual queue.", kind: :warning)
   }
-}
-
-// The queue is shown a stretch at a time, so there has to be room to number the rest of that.
-fn saved_choice() -> Size? {
-  chosen = try tab_memory.kept.choice
-  if chosen <= Size.largest() - riders.regular_count { chosen } else { none }
 }
 
 pub fn is_turn_of(position: Size) -> Bool { @friend is none and @number == position }
