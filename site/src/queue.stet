@@ -16,7 +16,7 @@ pub var hints_given = 0
 var friend: Rider? = address.daring_friend()
 
 pub live rider = @friend else riders.rider_at(@number)
-pub live saved_answer: Text? = if @friend is none { answer_for(@number) } else { none }
+pub live saved_answer = if @friend is none { @progress.value.to_rebuild(@number) } else { none }
 pub live pleased_count = @progress.value.pleased_count()
 
 // This stays until it's dismissed, since the tab may have loaded out of sight.
@@ -38,12 +38,12 @@ task warn_of_damaged_dare {
 
 pub fn is_turn_of(position: Size) -> Bool { @friend is none and @number == position }
 
-pub fn answer_for(position: Size) -> Text? { @progress.value.answer_for(position) }
+pub fn has_pleased(position: Size) -> Bool { @progress.value.has_pleased(position) }
 
 // The first rider from a position onward who hasn't been pleased yet.
 pub fn first_waiting(from: Size) -> Size {
   var position = from
-  while answer_for(position) is not none { position += 1 }
+  while has_pleased(position) { position += 1 }
   position
 }
 

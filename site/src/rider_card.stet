@@ -2,7 +2,6 @@
 import icons { Icon }
 import ./park
 import ./queue
-import ./rules/phrase
 import ./rules/request { Wish }
 import ./rules/riders
 import ./rules/wording
@@ -59,9 +58,7 @@ view Offers() {
       <button class="small next" on.click={call_next()}>
         "Next rider"<Icon name={icons.arrow_right}/>
       </button>
-    } else if queue.saved_answer is some(saved) {
-      // One that was edited by hand could be too long to draw.
-      answer = phrase.cut_to_fit(saved)
+    } else if queue.saved_answer is some(answer) {
       <button class="small" on.click={park.set_text(answer)}>"Rebuild “{answer}”"</button>
     } else {
       <button
@@ -93,7 +90,7 @@ view Queue() {
       <Icon name={icons.chevron_left}/>
     </button>
     for position in @first..@first + riders.regular_count {
-      is_done = queue.answer_for(position) is not none
+      is_done = queue.has_pleased(position)
       <button
         class="plain"
         class.done={is_done}

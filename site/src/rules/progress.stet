@@ -1,6 +1,7 @@
 // The player's saved answers. The only way to add one is from a ride that pleased its rider.
 import json { Json }
 import ./letters
+import ./phrase
 import ./request
 import ./ride { Ride }
 import ./riders
@@ -63,7 +64,14 @@ pub fn Progress.from_saved(text: Str) -> Progress? {
 
 pub fn Progress.pleased_count(self) -> Size { @answers.size }
 
-pub fn Progress.answer_for(self, number: Size) -> Text? { @answers.get(number) }
+fn Progress.answer_for(self, number: Size) -> Text? { @answers.get(number) }
+
+pub fn Progress.has_pleased(self, number: Size) -> Bool { @answer_for(number) is not none }
+
+// An answer that was edited by hand may be of any length, so it's cut before anything can use it.
+pub fn Progress.to_rebuild(self, number: Size) -> Text? {
+  phrase.cut_to_fit(try @answer_for(number))
+}
 
 pub fn Progress.keep(edit self, answer: Answer) {
   claim @answer_for(answer.number) == answer.text
