@@ -4,47 +4,23 @@ import widgets/combobox
 import ./park
 import ./rules/phrase
 import ./rules/suggestions { Suggestion }
+import ./undo
 import ./word_shape { WordShape }
 
 pub view PhraseField() {
   // Its start and end, in bytes. They're the same for a plain caret.
   var selection = (0, 0)
 
-  // The text that was last typed or picked here, and how often the page has put in another.
-  var known_text = park.text
-  var rewrites = 0
-  var has_just_picked = false
-
+  live undo_guard = undo.guard()
   live spot = suggestions.spot_at(park.text, @selection.1)
   live spans_words = @selection.0 < @spot.before.size
   live offered = if @spans_words { [] } else { suggestions.suggestions_for(@spot) }
   live list = combobox.choices(@offered, on.pick: pick(value.word))
 
-  // The browser would replay its undo steps on text that they weren't made for. A new field has
-  // none.
-  task drop_undo_steps {
-    restart on park.text
-
-    if park.text != @known_text { @rewrites += 1 }
-    @known_text = park.text
-  }
-
-  // A pick keeps its field, so that a phone's keyboard stays up, and undo is refused instead.
-  fn refuse_stale_undo(change: TextEvent) {
-    if @has_just_picked and change.input_type is "historyUndo" | "historyRedo" {
-      change.prevent_default()
-    }
-  }
-
-  fn set_text(text: Str) {
-    @known_text = text
-    park.set_text(text)
-  }
-
   fn pick(word: Str) {
     (start, rest) = @spot.complete(word)
-    if start + rest != park.text { @has_just_picked = true }
-    set_text(start + rest)
+    @undo_guard.note_pick(start + rest)
+    park.set_text(start + rest)
     @selection = (start.size, start.size)
     Window.place_caret("phrase", start)
   }
@@ -65,9 +41,10 @@ pub view PhraseField() {
   }
 
   <div>
+    // A new key throws this field away and makes another, which is how its undo steps are dropped.
     <input
       id="phrase"
-      key={@rewrites}
+      key={@undo_guard.field_key}
       role="combobox"
       aria-label="Your phrase"
       aria-describedby="phrase-note"
@@ -82,10 +59,10 @@ pub view PhraseField() {
       spellcheck="false"
       value={park.text}
       on.mount={watch_caret(element)}
-      on.beforeinput={refuse_stale_undo(event)}
+      on.beforeinput={@undo_guard.refuse_after_pick(event)}
       on.input={
-        @has_just_picked = false
-        set_text(value)
+        @undo_guard.note_typing(value)
+        park.set_text(value)
         follow_caret(event.selection)
         @list.start_over()
       }
