@@ -25,7 +25,7 @@ pub type Wish =
   | plunge(depth: Int)
   | gentle_finish
   | flying_finish
-  | close_call
+  | hilltop_crawl
   | touch_ground
   | stay_above(level: Level)
   | low_lift(level: Level)
@@ -43,7 +43,7 @@ pub spec fn Wish.is_granted_on(self, levels: [Level]) -> Bool {
     :plunge(depth) => depth <= 0 or any foot in 0..=last { drops.ends_drop(levels, foot, depth) }
     :gentle_finish => is_slower_at(levels, last, 40)
     :flying_finish => not is_slower_at(levels, last, 90)
-    :close_call => any i in 0..last { is_hilltop(levels, i) and is_slower_at(levels, i, 25) }
+    :hilltop_crawl => any i in 0..last { is_hilltop(levels, i) and is_slower_at(levels, i, 25) }
     :touch_ground => levels.has(0)
     :stay_above(floor) => every level in levels { level >= floor }
     :low_lift(ceiling) => levels[0] <= ceiling
@@ -70,7 +70,7 @@ pub fn Wish.is_met_by(self, tried: Ride) -> Bool {
     :plunge(depth) => tried.deepest_drop() >= depth
     :gentle_finish => tried.finish_speed() is some(speed) and speed < gentle_speed
     :flying_finish => tried.finish_speed() is some(speed) and speed >= flying_speed
-    :close_call => tried.slowest_crest() is some(speed) and speed < crawling_speed
+    :hilltop_crawl => tried.slowest_hilltop() is some(speed) and speed < crawling_speed
     :touch_ground => tried.lowest_level() == 0
     :stay_above(level) => tried.lowest_level() >= level
     :low_lift(level) => tried.phrase.levels[0] <= level
@@ -91,11 +91,11 @@ pub fn Wish.would_be_met_on(self, levels: [Level]) -> Bool {
     :plunge(depth) => drops.deepest_drop(levels) >= depth
     :gentle_finish => would_spare_under(gentle_quarters, levels, last)
     :flying_finish => not would_spare_under(flying_quarters, levels, last)
-    :close_call => would_crawl(levels)
+    :hilltop_crawl => would_crawl(levels)
     :touch_ground => levels.has(0)
     :stay_above(floor) => levels.all(level => level >= floor)
     :low_lift(ceiling) => levels[0] <= ceiling
-    :level_stretch => has_doubled_letter(levels)
+    :level_stretch => ride.has_level_stretch_in(levels)
     :long_ride(size) => levels.size >= size
     :short_ride(size) => levels.size <= size
   }
@@ -108,23 +108,16 @@ fn would_spare_under(quarters: Int, levels: [Level], index: Size) -> Bool {
 
 fn would_crawl(levels: [Level]) -> Bool {
   for i in 1..levels.size - 1 {
-    is_crest = levels[i] > levels[i - 1] and levels[i] > levels[i + 1]
-    if is_crest and would_spare_under(crawling_quarters, levels, i) { return true }
-  }
-
-  false
-}
-
-fn has_doubled_letter(levels: [Level]) -> Bool {
-  for i in 1..levels.size {
-    if levels[i] == levels[i - 1] { return true }
+    if ride.has_hilltop_at(levels, i) and would_spare_under(crawling_quarters, levels, i) {
+      return true
+    }
   }
 
   false
 }
 
 // A part of a ride that a rider may care about.
-pub type Topic = drops | plunge | finish | crest | floor | lift | breather | length
+pub type Topic = drops | plunge | finish | hilltop | floor | lift | breather | length
 
 // The wishes that a ride might inspire on one topic. It may not meet any of them.
 fn Topic.candidates(self, source: Ride) -> List<Wish> {
@@ -134,7 +127,7 @@ fn Topic.candidates(self, source: Ride) -> List<Wish> {
     :drops => [:big_drops(source.big_drops())]
     :plunge => if source.big_drops() > 0 { [:plunge(source.deepest_drop())] } else { [] }
     :finish => [:gentle_finish, :flying_finish]
-    :crest => [:close_call]
+    :hilltop => [:hilltop_crawl]
     :floor => if lowest == 0 { [:touch_ground] } else { [:stay_above(lowest)] }
     :lift => if source.phrase.levels[0] < high_lift {
       [:low_lift(source.phrase.levels[0])]

@@ -26,7 +26,7 @@ const borderlines: List<(Wish, Text, Text)> = [
   (:plunge(22), "wag", "van"),
   (:gentle_finish, "robin", "rain"),
   (:flying_finish, "voice", "unfold"),
-  (:close_call, "needle", "thorn"),
+  (:hilltop_crawl, "needle", "thorn"),
   (:touch_ground, "wag", "web"),
   (:stay_above(4), "wet", "wed"),
   (:low_lift(19), "tea", "up"),

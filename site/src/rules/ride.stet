@@ -29,6 +29,7 @@ pub spec fn is_speed_at(levels: [Level], index: Int, speed: Int) -> Bool {
   speed > 0 and is_slower_at(levels, index, speed + 1) and not is_slower_at(levels, index, speed)
 }
 
+// The claims judge `has_hilltop_at` by this, so keep the two apart.
 pub spec fn is_hilltop(levels: [Level], index: Int) -> Bool {
   0 < index < levels.size - 1
     and levels[index - 1] < levels[index]
@@ -70,12 +71,22 @@ pub fn Ride.deepest_drop(self) -> Int { drops.deepest_drop(@phrase.levels) }
 
 pub fn Ride.lowest_level(self) -> Level { @phrase.levels.min() else panic("a phrase has letters") }
 
-pub fn Ride.has_level_stretch(self) -> Bool {
-  for i in 1..@phrase.levels.size {
-    if @phrase.levels[i] == @phrase.levels[i - 1] { return true }
+pub fn Ride.has_level_stretch(self) -> Bool { has_level_stretch_in(@phrase.levels) }
+
+// A level stretch comes from a doubled letter.
+pub fn has_level_stretch_in(levels: [Level]) -> Bool {
+  for i in 1..levels.size {
+    if levels[i] == levels[i - 1] { return true }
   }
 
   false
+}
+
+// A hilltop is a letter that's higher than those on both sides.
+pub fn has_hilltop_at(levels: [Level], index: Size) -> Bool {
+  proved require 0 < index < levels.size - 1
+
+  levels[index] > levels[index - 1] and levels[index] > levels[index + 1]
 }
 
 // Speeds are in whole kilometers an hour, so that a rider judges just what the player is shown.
@@ -92,8 +103,8 @@ pub fn Ride.finish_speed(self) -> Int? {
   @speed_at_letter(@phrase.levels.size - 1)
 }
 
-// The speed over the slowest hilltop, which is a letter that's higher than those on both sides.
-pub fn Ride.slowest_crest(self) -> Int? {
+// The speed over the slowest hilltop, or none if the car crossed none.
+pub fn Ride.slowest_hilltop(self) -> Int? {
   claim if @is_home() and result is some(speed) {
     any i in 0..@phrase.levels.size {
       is_hilltop(@phrase.levels, i) and is_speed_at(@phrase.levels, i, speed)
@@ -119,8 +130,7 @@ pub fn Ride.slowest_crest(self) -> Int? {
       }
     }
 
-    is_crest = levels[i] > levels[i - 1] and levels[i] > levels[i + 1]
-    if is_crest and @speed_at_letter(i) is some(speed) { speeds.push(speed) }
+    if has_hilltop_at(levels, i) and @speed_at_letter(i) is some(speed) { speeds.push(speed) }
   }
 
   speeds.min()

@@ -10,11 +10,11 @@ test "the figures of a ride that gets home" {
   expect ride.top_speed() == 110 and ride.finish_speed() == 110
 
   // At the R, it has fallen 8 levels and lost three quarters of one.
-  expect ride.slowest_crest() == 61
+  expect ride.slowest_hilltop() == 61
 }
 
 test "the last letter isn't a hilltop, and nor is a doubled one" {
-  expect ride_of(each("wet", "wall", "yell a")).slowest_crest() is none
+  expect ride_of(each("wet", "wall", "yell a")).slowest_hilltop() is none
 }
 
 test "a ride that stalls has no finish" {

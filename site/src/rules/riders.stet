@@ -7,19 +7,19 @@ import ./ride { Ride }
 pub data Rider { name: Text, face: Text, remark: Text, request: Request }
 
 // Each regular asks for what their phrase did, on their topics.
-table Regular | name_shown: Str  | face: Str | phrase: Str                        | topics: [Topic]                      | remark: Str {
-  pip         | "Pip"            | "🐸"      | "wild horses"                      | [:drops]                             | "It's my first time. I'd like two good hops, and no more."
-  zed         | "Zed"            | "🦓"      | "zebra dance"                      | [:plunge, :finish]                   | "Take me to the very top, and don't spare the horses."
-  nan         | "Nan"            | "👵"      | "wild goose chases"                | [:drops, :finish]                    | "Thrill me, dear, but mind my tea at the end."
-  bramble     | "Bramble"        | "🦔"      | "one big hill"                     | [:lift, :drops, :finish]             | "I curl up if it's too high. Just one big drop?"
-  rusty       | "Rusty"          | "🐶"      | "red panda"                        | [:lift, :drops, :floor]              | "I want to get close enough to sniff the grass."
-  inky        | "Inky"           | "🐙"      | "zoo trip"                         | [:drops, :floor, :breather]          | "Keep my arms off the ground, and give me a moment to untangle them."
-  vix         | "Vix"            | "🦊"      | "weird robot dance"                | [:drops, :crest]                     | "The best bit is when you think you won't make it."
-  hoot        | "Professor Hoot" | "🦉"      | "wise old hens"                    | [:drops, :floor, :finish]            | "One swoops, one never scrapes, and one lands with dignity."
-  moss        | "Moss"           | "🐢"      | "worn spoon on pink milk"          | [:drops, :length]                    | "No frights, please. I'm in no hurry at all."
-  bongo       | "Bongo"          | "🐵"      | "yellow banana boat"               | [:drops, :crest, :breather, :finish] | "Up, down, up, down! And somewhere flat to peel a snack."
-  boo         | "Captain Boo"    | "👻"      | "young pirates sail far from home" | [:drops, :length]                    | "Give me a long voyage on a rough sea. I've nothing to lose."
-  ember       | "Ember"          | "🐲"      | "young dragons breathe fire again" | [:drops, :crest, :length]            | "I have flown for nine hundred years. Impress me."
+table Regular | name_shown: Str  | face: Str | phrase: Str                        | topics: [Topic]                        | remark: Str {
+  pip         | "Pip"            | "🐸"      | "wild horses"                      | [:drops]                               | "It's my first time. I'd like two good hops, and no more."
+  zed         | "Zed"            | "🦓"      | "zebra dance"                      | [:plunge, :finish]                     | "Take me to the very top, and don't spare the horses."
+  nan         | "Nan"            | "👵"      | "wild goose chases"                | [:drops, :finish]                      | "Thrill me, dear, but mind my tea at the end."
+  bramble     | "Bramble"        | "🦔"      | "one big hill"                     | [:lift, :drops, :finish]               | "I curl up if it's too high. Just one big drop?"
+  rusty       | "Rusty"          | "🐶"      | "red panda"                        | [:lift, :drops, :floor]                | "I want to get close enough to sniff the grass."
+  inky        | "Inky"           | "🐙"      | "zoo trip"                         | [:drops, :floor, :breather]            | "Keep my arms off the ground, and give me a moment to untangle them."
+  vix         | "Vix"            | "🦊"      | "weird robot dance"                | [:drops, :hilltop]                     | "The best bit is when you think you won't make it."
+  hoot        | "Professor Hoot" | "🦉"      | "wise old hens"                    | [:drops, :floor, :finish]              | "One swoops, one never scrapes, and one lands with dignity."
+  moss        | "Moss"           | "🐢"      | "worn spoon on pink milk"          | [:drops, :length]                      | "No frights, please. I'm in no hurry at all."
+  bongo       | "Bongo"          | "🐵"      | "yellow banana boat"               | [:drops, :hilltop, :breather, :finish] | "Up, down, up, down! And somewhere flat to peel a snack."
+  boo         | "Captain Boo"    | "👻"      | "young pirates sail far from home" | [:drops, :length]                      | "Give me a long voyage on a rough sea. I've nothing to lose."
+  ember       | "Ember"          | "🐲"      | "young dragons breathe fire again" | [:drops, :hilltop, :length]            | "I have flown for nine hundred years. Impress me."
 }
 
 pub const regular_count = Regular.all.size
@@ -47,7 +47,7 @@ pub fn daring_friend(phrase: Str) -> Rider? {
     friend.request.source.phrase.levels == letters.heights_in(phrase)
   }
 
-  request = try request_from(phrase, [:drops, :finish, :crest, :length, :plunge])
+  request = try request_from(phrase, [:drops, :finish, :hilltop, :length, :plunge])
   Rider { name: "A friend", face: "😈", remark: "I built a ride that does this. Can you?", request }
 }
 

@@ -12,12 +12,12 @@ test "each regular asks for what their remark says" {
     [:low_lift(14), :big_drops(1), :gentle_finish],
     [:low_lift(17), :big_drops(3), :touch_ground],
     [:big_drops(2), :stay_above(8), :level_stretch],
-    [:big_drops(5), :close_call],
+    [:big_drops(5), :hilltop_crawl],
     [:big_drops(3), :stay_above(3), :gentle_finish],
     [:big_drops(0), :long_ride(19)],
-    [:big_drops(5), :close_call, :level_stretch, :gentle_finish],
+    [:big_drops(5), :hilltop_crawl, :level_stretch, :gentle_finish],
     [:big_drops(9), :long_ride(27)],
-    [:big_drops(7), :close_call, :long_ride(28)],
+    [:big_drops(7), :hilltop_crawl, :long_ride(28)],
   ]
 
   expect List.filled_by(regular_count, number => rider_at(number).request.wishes) == expected
@@ -61,7 +61,7 @@ test "so do all of the first thousand riders" {
     == "2e8169f46f93fde46aa7b65f4077262d2305cc4870284673749819f64ad6ed68"
 }
 
-// One line for a rider, which doesn't depend on how the page words a wish.
+// One line for a rider, which doesn't depend on how the page or the code names a wish.
 fn line_for(number: Size) -> Text {
   asked = rider_at(number).request
   wishes = asked.wishes.map(wish => match wish {
@@ -69,7 +69,7 @@ fn line_for(number: Size) -> Text {
     :plunge(depth) => "plunge {depth}"
     :gentle_finish => "gentle"
     :flying_finish => "flying"
-    :close_call => "close"
+    :hilltop_crawl => "close"
     :touch_ground => "ground"
     :stay_above(level) => "above {level}"
     :low_lift(level) => "lift {level}"

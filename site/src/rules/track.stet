@@ -15,7 +15,7 @@ pub const first_point = lift_foot - platform_length
 // times. Heights are in the resulting unit, of which this many make a level.
 pub const level_height = 12 * span * span * span
 
-// The track leaves the first letter on a slope, as a car at rest would never leave a flat crest.
+// The track leaves the first letter on a slope, as a car at rest would never leave a flat top.
 const release_tilt = 3
 
 pub type Levels = List<Level> where it.size > 0
@@ -68,7 +68,7 @@ fn Track.span_height(self, index: Int, step: Int) -> Int {
   bezier(from, from + @tilt(index), to - @tilt(index + 1), to, step)
 }
 
-// How far the curve's control point is above a letter, just after it. A crest or a dip is flat.
+// How far the curve's control point is above a letter, just after it. A hilltop or a dip is flat.
 // Elsewhere the tilt is at most half of the change on either side, which rules out an overshoot.
 fn Track.tilt(self, index: Int) -> Int {
   require 0 <= index < @levels.size

@@ -8,7 +8,7 @@ test "the track starts on the ground, and ends level with its last letter" {
   expect track.height(track.last_point()) == 3 * level_height
 }
 
-test "halfway from a crest to a dip, the track is halfway down" {
+test "halfway from a hilltop to a dip, the track is halfway down" {
   expect track_of("azbz").height(span + span / 2) == 13 * level_height
 }
 

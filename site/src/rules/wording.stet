@@ -92,7 +92,7 @@ pub fn wish(asked: Wish) -> Text {
     :plunge(depth) => "A drop of {depth} levels or more"
     :gentle_finish => "A gentle finish, under {speed(request.gentle_speed)}"
     :flying_finish => "A flying finish, at {speed(request.flying_speed)} or more"
-    :close_call => "A hilltop crawl, under {speed(request.crawling_speed)}"
+    :hilltop_crawl => "A hilltop crawl, under {speed(request.crawling_speed)}"
     :touch_ground => "Touch the ground with an A"
     :stay_above(level) => "Never go lower than {letter_at(level)}"
     :low_lift(level) => "Start no higher than {letter_at(level)}"
@@ -108,7 +108,7 @@ pub fn measure(asked: Wish, tried: Ride) -> Text {
     :big_drops(_) => big_drops(tried.big_drops())
     :plunge(_) => tried.deepest_drop().with_noun("level", "levels")
     :gentle_finish | :flying_finish => tried.finish_speed().map(speed) else "no finish"
-    :close_call => tried.slowest_crest().map(speed) else "no hilltop"
+    :hilltop_crawl => tried.slowest_hilltop().map(speed) else "no hilltop"
     :touch_ground | :stay_above(_) => "down to {letter_at(tried.lowest_level())}"
     :low_lift(_) => "from {letter_at(tried.phrase.levels[0])}"
     :level_stretch => if tried.has_level_stretch() { "yes" } else { "none" }

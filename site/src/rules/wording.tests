@@ -9,7 +9,7 @@ test "each kind of wish is worded, and measured from the right figure" {
     (:plunge(20), "A drop of 20 levels or more", "15 levels"),
     (:gentle_finish, "A gentle finish, under 40 km/h", "88 km/h"),
     (:flying_finish, "A flying finish, at 90 km/h or more", "88 km/h"),
-    (:close_call, "A hilltop crawl, under 25 km/h", "25 km/h"),
+    (:hilltop_crawl, "A hilltop crawl, under 25 km/h", "25 km/h"),
     (:touch_ground, "Touch the ground with an A", "down to A"),
     (:stay_above(3), "Never go lower than D", "down to A"),
     (:low_lift(14), "Start no higher than O", "from R"),
