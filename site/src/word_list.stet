@@ -5,6 +5,7 @@ import widgets/dialog
 import ./park
 import ./rules/drops
 import ./rules/letters
+import ./rules/run
 import ./rules/suggestions
 import ./rules/words
 import ./word_shape { WordShape }
@@ -50,7 +51,7 @@ pub view WordList(on.pick: Text, on.close) {
       <input type="checkbox" role="switch" checked={edit @is_narrowed}/>
       "Only words that the car could clear next"
     </label>
-    if @is_narrowed and suggestions.stalls_in(@before) {
+    if @is_narrowed and run.stalls_in(@before) {
       <p class="words stalled" role="status">"The car stalls before the end of this phrase."</p>
     } else {
       <data_table.Table table={@table} label="Words" class="words" cards={false}>

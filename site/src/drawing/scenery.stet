@@ -2,6 +2,7 @@
 import browser
 import math { tau }
 import ../rules/camera { Camera }
+import ../rules/scale
 import ./paint { Pen, disc, polygon, scatter, segment, stroke }
 
 // `clock` is in seconds, and turns the wheel and the stars.
@@ -13,8 +14,10 @@ pub fn draw(pen: Pen, camera: Camera, clock: F64) {
   draw_ground(pen, camera)
 }
 
-// How far a layer has slid to the left, where a nearness of 1 moves with the track.
-fn slide(camera: Camera, nearness: F64) -> F64 { camera.middle * camera.up * 8.0 * nearness }
+// How far a layer has slid to the left, where a nearness of 1 moves with the track in a close-up.
+fn slide(camera: Camera, nearness: F64) -> F64 {
+  camera.middle * camera.up * scale.levels_a_span * nearness
+}
 
 fn draw_sky(pen: Pen, camera: Camera, clock: F64) {
   (width, horizon) = (camera.frame.width, camera.y(0.0))

@@ -1,7 +1,7 @@
 // Which part of the park is in the picture, and at what scale.
 import ./layout { Layout, place_of }
 import ./letters { top_level }
-import ./playback { blend }
+import ./scale { blend, levels_a_span }
 import ./track
 
 // A picture's size in pixels.
@@ -56,4 +56,4 @@ fn level_scale(frame: Frame) -> F64 {
   frame.height * (1.0 - sky_share - ground_share) / F64(top_level)
 }
 
-fn closest_scale(frame: Frame) -> F64 { level_scale(frame) * playback.levels_a_span }
+fn closest_scale(frame: Frame) -> F64 { level_scale(frame) * levels_a_span }

@@ -3,7 +3,6 @@
 import ./letters { Level }
 import ./phrase
 import ./run
-import ./suggestions
 
 pub type LetterCount = Int where 0 <= it <= phrase.most_letters
 
@@ -40,7 +39,7 @@ pub fn Stretch.new(take levels: List<Level>) -> Stretch {
 
 fn opening(levels: [Level]) -> Headway? {
   release = levels.first() else return start
-  if suggestions.stalls_in(levels) { return none }
+  if run.stalls_in(levels) { return none }
   Headway { release, size: try LetterCount.of(levels.size) }
 }
 

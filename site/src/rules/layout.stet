@@ -3,8 +3,8 @@
 import ./drops { Drop }
 import ./letters { heights_in }
 import ./phrase
-import ./playback { blend }
 import ./ride { Ride }
+import ./scale { blend, height_in_levels }
 import ./track { Track, first_point, level_height, span }
 import ./words
 
@@ -30,6 +30,7 @@ pub type Layout {
 
 pub spec fn levels_on(signs: [Sign]) -> List<letters.Level> { signs.map(sign => sign.level) }
 
+// The claims judge `height_in_levels` by this, so keep the two apart.
 pub spec fn in_levels(height: Int) -> F64 { F64(height) / F64(level_height) }
 
 pub fn Layout.new(text: Str) -> Layout {
@@ -44,7 +45,7 @@ pub fn Layout.new(text: Str) -> Layout {
     big_drops: drops.big_drops_in(levels),
     heights: List.filled_by(
       line.last_point() - first_point + 1,
-      i => playback.levels(line.height(first_point + i)),
+      i => height_in_levels(line.height(first_point + i)),
     ),
     track: line,
     signs,

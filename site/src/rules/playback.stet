@@ -1,15 +1,13 @@
 // When the car is where. This spreads a run out in time, and adds the haul and the pause before it.
 import ./drops
 import ./ride { Ride }
+import ./scale { blend, height_in_levels, levels_a_span }
 import ./track { level_height, span }
 import ./waypoints { Waypoint, waypoints_of }
 
 pub const haul_seconds = 2.6
 pub const pause_seconds = 1.0
 pub const release_time = haul_seconds + pause_seconds
-
-// Letters are as far apart as this many levels are high.
-pub const levels_a_span = 8.0
 
 // A ride is shown faster than life, or a long phrase would take most of a minute.
 const haste = 2.0
@@ -99,7 +97,7 @@ pub fn Playback.car_at(self, seconds: F64) -> Car {
     }
   }
 
-  release = levels(@ride.run.marks[0].energy)
+  release = height_in_levels(@ride.run.marks[0].energy)
   if seconds < haul_seconds { return hauled_car(seconds / haul_seconds) }
   if seconds < release_time { return Car { stage: :pausing, place: 0.0, energy: release } }
   if seconds >= @duration() {
@@ -122,7 +120,7 @@ fn car_between(from: Waypoint, to: Waypoint, share: F64, stage: Stage) -> Car {
   Car {
     stage,
     place: blend(F64(from.point), F64(to.point), share) / F64(2 * span),
-    energy: blend(levels(from.energy), levels(to.energy), share) / 2.0,
+    energy: blend(height_in_levels(from.energy), height_in_levels(to.energy), share) / 2.0,
     spare: blend(spare_at(from), spare_at(to), share),
   }
 }
@@ -134,7 +132,7 @@ fn hauled_car(progress: F64) -> Car {
 }
 
 fn seconds_between(from: Waypoint, to: Waypoint) -> F64 {
-  rise = levels(to.height - from.height) / 2.0
+  rise = height_in_levels(to.height - from.height) / 2.0
   meters = rise.hypot(levels_a_span / F64(2 * span)) * ride.meters_a_level
   meters / ((speed_at(from) + speed_at(to)) / 2.0) / haste
 }
@@ -148,8 +146,4 @@ fn share_covered(elapsed: F64, first_speed: F64, last_speed: F64) -> F64 {
 
 fn speed_at(waypoint: Waypoint) -> F64 { ride.meters_a_second(spare_at(waypoint)) }
 
-fn spare_at(waypoint: Waypoint) -> F64 { levels(waypoint.energy - waypoint.height) / 2.0 }
-
-pub fn levels(height: Int) -> F64 { F64(height) / F64(level_height) }
-
-pub fn blend(from: F64, to: F64, share: F64) -> F64 { from + (to - from) * share }
+fn spare_at(waypoint: Waypoint) -> F64 { height_in_levels(waypoint.energy - waypoint.height) / 2.0 }

@@ -56,6 +56,17 @@ pub spec fn clears_every_letter(levels: [Level]) -> Bool {
   every index in 1..levels.size { clears(levels[0], index, levels[index]) }
 }
 
+// Whether the car stalls somewhere among these letters.
+pub fn stalls_in(levels: [Level]) -> Bool {
+  claim result == not clears_every_letter(levels)
+
+  for index in 1..levels.size {
+    if not clears(levels[0], index, levels[index]) { return true }
+  }
+
+  false
+}
+
 // Whether the marks go straight out to a point, and lose only a level in four letters on the way.
 pub spec fn coasts_to(marks: [Mark], last: Int) -> Bool {
   last < marks.size and every i in 0..=last {

@@ -43,17 +43,6 @@ pub fn Spot.complete(self, word: Str) -> (Text, Text) {
   if @after.is_empty() { ("{@before}{word} ", "") } else { ("{@before}{word}", @after) }
 }
 
-// Whether the car stalls somewhere among these letters.
-pub fn stalls_in(levels: [Level]) -> Bool {
-  claim result == not run.clears_every_letter(levels)
-
-  for index in 1..levels.size {
-    if not run.clears(levels[0], index, levels[index]) { return true }
-  }
-
-  false
-}
-
 // How a word would do after some letters. It isn't blamed for a stall among any that follow it.
 pub fn fit_after(before: [Level], word: Str, letters_to_follow: Size = 0) -> Fit {
   spec through_word = before + letters.levels_of(word)
@@ -61,10 +50,10 @@ pub fn fit_after(before: [Level], word: Str, letters_to_follow: Size = 0) -> Fit
     == (run.clears_every_letter(through_word) and through_word.size + letters_to_follow <= 32)
   claim (result == :stalls_earlier) == not run.clears_every_letter(before)
 
-  if stalls_in(before) { return :stalls_earlier }
+  if run.stalls_in(before) { return :stalls_earlier }
   levels = before + letters.levels_of(word)
   if levels.size + letters_to_follow > phrase.most_letters { return :too_long }
-  if stalls_in(levels) { :too_high } else { :fits }
+  if run.stalls_in(levels) { :too_high } else { :fits }
 }
 
 // Offers ways to finish the word that's being typed, or else some ideas for a new one.
