@@ -10,9 +10,16 @@ pub const flying_speed = 90
 pub const crawling_speed = 25
 
 // A car is shown a lower speed than those while it has fewer quarter levels than these to spare.
-const gentle_quarters = 13
-const flying_quarters = 64
-const crawling_quarters = 5
+const gentle_quarters = quarters_to_show(gentle_speed)
+const flying_quarters = quarters_to_show(flying_speed)
+const crawling_quarters = quarters_to_show(crawling_speed)
+
+// The fewest quarter levels that a car needs to spare, to be shown at least this speed.
+fn quarters_to_show(speed: Int) -> Int {
+  var quarters = 0
+  while ride.kilometers_an_hour(F64(quarters) / 4.0) < speed { quarters += 1 }
+  quarters
+}
 
 // Most rides start at W or above, so only a lower lift is worth asking for.
 const high_lift = 22

@@ -46,3 +46,7 @@ test "a wish is judged the same from the letters alone" {
   expect wish.would_be_met_on(letters.levels_of(good))
   expect not wish.would_be_met_on(letters.levels_of(bad))
 }
+
+// A speed's square is 127.1376 for each quarter level, and one of 39.5 is shown as 40. So the first
+// is 39.5² / 127.1376, rounded up.
+expect (gentle_quarters, flying_quarters, crawling_quarters) == (13, 64, 5)
