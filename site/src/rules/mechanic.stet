@@ -154,10 +154,10 @@ fn nearest_home(typed: [Text], changes: [SingleChange], parts: [Part]) -> List<D
   // never left without a repair, so a word like that is still swapped.
   if typed.size == 1 {
     additions = changes.filter(change => change.step is :add(_))
-    if not additions.is_empty() { return single_changes.nearest(typed, additions) }
+    if not additions.is_empty() { return single_changes.nearest_few(typed, additions) }
   }
 
-  if not changes.is_empty() { return single_changes.nearest(typed, changes) }
+  if not changes.is_empty() { return single_changes.nearest_few(typed, changes) }
   [nearest.repair_of(typed, parts) else return []]
 }
 
@@ -172,5 +172,5 @@ fn nearest_best(typed: [Text], changes: [SingleChange], to_beat: Size) -> List<D
 
   most = changes.map(change => change.granted).max() else return []
   if most <= to_beat { return [] }
-  single_changes.nearest(typed, changes.filter(change => change.granted == most))
+  single_changes.nearest_few(typed, changes.filter(change => change.granted == most))
 }

@@ -103,7 +103,7 @@ fn kept(words: [Text]) -> List<Step> {
 }
 
 // The nearest few phrases that these changes make, in order.
-pub fn nearest(words: [Text], changes: [SingleChange]) -> List<Draft> {
+pub fn nearest_few(words: [Text], changes: [SingleChange]) -> List<Draft> {
   proved require every change in changes { change.repairs(words) }
   claim result.is_empty() == changes.is_empty()
   claim every draft in result { draft.is_repair_of(words) and draft.changes == 1 }

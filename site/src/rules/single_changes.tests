@@ -6,7 +6,7 @@ fn changes_for(words: [Text], vocabulary: Str, wishes: [Wish] = []) -> List<Sing
 
 fn nearest_to(text: Str, vocabulary: Str) -> List<Text> {
   words = phrase.words_in(text)
-  nearest(words, changes_for(words, vocabulary)).map(draft => draft.text())
+  nearest_few(words, changes_for(words, vocabulary)).map(draft => draft.text())
 }
 
 test "a word may be swapped, removed or added anywhere, and each change counts its wishes" {
