@@ -7,6 +7,7 @@ import ./request { Request, Wish }
 import ./ride { Ride }
 import ./run
 import ./single_changes { SingleChange }
+import ./single_word
 import ./steps { Draft }
 import ./words
 
@@ -71,7 +72,9 @@ pub fn repairs_for(ridden: Ride, asked: Request) -> Repairs {
     }
   }
 
-  claim result.keep_single_word(ridden.phrase.words, words.all)
+  claim every repair in result.to_get_home {
+    single_word.is_obeyed_by(repair.draft.words, ridden.phrase.words, words.all)
+  }
 
   // There's always some way home, since the rider's request came from one.
   prove steps.gets_home(asked.source.phrase.words)
@@ -87,25 +90,13 @@ pub spec fn Repairs.are_for(self, ridden: Ride) -> Bool {
     }
 }
 
-// If one of these words can be added to a single word to get it home, every row there builds on it.
-spec fn Repairs.keep_single_word(self, typed: [Text], vocabulary: [Text]) -> Bool {
-  if typed.size == 1 and any added in vocabulary { gets_home_with(typed, added) } {
-    every repair in @to_get_home { builds_on(repair.draft, typed[0]) }
-  }
-}
-
-spec fn gets_home_with(typed: [Text], added: Text) -> Bool {
-  steps.gets_home([added] + typed) or steps.gets_home(typed + [added])
-}
-
-spec fn builds_on(draft: Draft, word: Text) -> Bool {
-  draft.words.size == 2 and draft.words.has(word)
-}
-
 fn repairs_from(vocabulary: [Text], ridden: Ride, wishes: [Wish]) -> Repairs {
   claim result.wishes == wishes and result.are_for(ridden)
   claim if ridden.is_home() { result.to_get_home.is_empty() }
-  claim result.keep_single_word(ridden.phrase.words, vocabulary)
+  claim every repair in result.to_get_home {
+    single_word.is_obeyed_by(repair.draft.words, ridden.phrase.words, vocabulary)
+  }
+
   claim every other: List<Text> {
     if not ridden.is_home()
         and steps.gets_home(other)
@@ -120,14 +111,13 @@ fn repairs_from(vocabulary: [Text], ridden: Ride, wishes: [Wish]) -> Repairs {
   parts = vocabulary.map(word => Part(word))
 
   changes = single_changes.all_for(typed, wishes, parts)
-  prove every added in vocabulary {
-    if gets_home_with(typed, added) {
-      any change in changes { change.step is :add(_) }
-    }
-  }
-
-  to_get_home = if ridden.is_home() { [] } else { nearest_home(typed, changes, parts) }
+  prove if single_word.can_be_kept(typed, vocabulary) { changes.any(single_word.is_addition) }
   to_grant_more = nearest_best(typed, changes, granted_by(ridden, wishes))
+
+  // This takes the changes, so it comes last, where they needn't be copied.
+  allowed = single_word.allowed(typed, changes)
+  to_get_home = if ridden.is_home() { [] } else { nearest_home(typed, allowed, parts) }
+  prove every draft in to_get_home { single_word.is_obeyed_by(draft.words, typed, vocabulary) }
   Repairs {
     wishes,
     to_get_home: to_get_home.map(draft => Repair(draft, wishes)),
@@ -135,6 +125,7 @@ fn repairs_from(vocabulary: [Text], ridden: Ride, wishes: [Wish]) -> Repairs {
   }
 }
 
+// The nearest few repairs that these changes make, or with no changes, the nearest of all.
 fn nearest_home(typed: [Text], changes: [SingleChange], parts: [Part]) -> List<Draft> {
   proved require every change in changes { change.repairs(typed) }
   proved require not steps.gets_home(typed)
@@ -146,15 +137,10 @@ fn nearest_home(typed: [Text], changes: [SingleChange], parts: [Part]) -> List<D
     }
   }
 
-  claim if typed.size == 1 and any change in changes { change.step is :add(_) } {
-    every draft in result { builds_on(draft, typed[0]) }
-  }
-
-  // A single word is kept if it can be. Nothing that's added gets "happy" home, and a stall is
-  // never left without a repair, so a word like that is still swapped.
-  if typed.size == 1 {
-    additions = changes.filter(change => change.step is :add(_))
-    if not additions.is_empty() { return single_changes.nearest_few(typed, additions) }
+  claim if not changes.is_empty() {
+    every draft in result {
+      any change in changes { draft.words == change.words_from(typed) }
+    }
   }
 
   if not changes.is_empty() { return single_changes.nearest_few(typed, changes) }
