@@ -149,8 +149,7 @@ fn Topic.candidates(self, source: Ride) -> List<Wish> {
 pub const most_wishes = 4
 
 pub type Request { pub readonly source: Ride, pub readonly wishes: List<Wish> }
-  claim @source.is_home()
-  claim every wish in @wishes { wish.is_met_by(@source) }
+  // Its source gets home, and grants every wish.
   claim grants_all(@source.phrase.levels, @wishes)
   claim @wishes.size <= most_wishes
 
@@ -168,12 +167,8 @@ pub fn Request.from(take source: Ride, topics: [Topic]) -> Request? {
 }
 
 pub fn Request.is_met_by(self, tried: Ride) -> Bool {
-  // Nobody is pleased by a ride that leaves them stranded, or that ignores one of their wishes.
-  claim if result {
-    tried.is_home() and every wish in @wishes { wish.is_met_by(tried) }
-  }
-
-  // And nobody turns down a ride that gets home and does all that they asked.
+  // Nobody is pleased by a ride that leaves them stranded or ignores one of their wishes, and
+  // nobody turns down any other.
   claim result == grants_all(tried.phrase.levels, @wishes)
 
   tried.is_home() and @wishes.all(wish => wish.is_met_by(tried))

@@ -29,7 +29,8 @@ pub type Run { pub readonly track: Track, pub readonly marks: List<Mark> }
   claim every i in 1..@marks.size {
     @marks[i].energy < @marks[i - 1].energy and (@marks[i].point - @marks[i - 1].point).abs() == 1
   }
-  // Each step costs it at least a step's friction.
+  // Each step costs it at least a step's friction. The claim above stays beside this one, since it
+  // would still catch a slip in `friction`.
   claim every i in 1..@marks.size { @marks[i].energy <= @marks[i - 1].energy - friction }
   // So it can only go so far.
   claim every mark in @marks {
