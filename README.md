@@ -52,8 +52,9 @@ link that asks them to match it.
 - After any stall a repair is offered, and no phrase that gets home is fewer changes away.
 - A word is shown as fitting only if the car would clear every letter up to that word's end.
 - Picking a suggestion only changes the word that the caret is at.
-- A reload never costs you your phrase or the rider whom you chose, and one tab never changes
-  another's. Undo never costs you the phrase that a repair replaced.
+- Undo is for your own typing. Just after a repair, **Put mine back**, **Rebuild**, the word list or
+  a suggestion has changed the field, it does nothing, and leaves the mechanic's lists open.
+- A reload keeps the phrase and the rider whom you chose, whatever another tab has done.
 - Every notice can be read whole and closed, in any window from 320 pixels wide.
 
 ### The ride
@@ -65,8 +66,8 @@ link that asks them to match it.
 - Home is a platform just past the last letter, at its height. Brakes stop the car there, and settle
   one that has rolled back once. A car is never pushed, so friction may hold it by a gentle hilltop,
   as in "piano".
-- A drop lasts while each letter is lower than the one before, so a doubled letter ends it. A rider
-  who asks for three big drops wants exactly three.
+- A drop lasts while each letter is lower than the one before, so a doubled letter ends it. It's big
+  if it falls 10 levels or more, and a rider who asks for three wants exactly three.
 - A hilltop is a letter that's higher than both its neighbors, so a doubled letter isn't one.
 - A level is 2 m. A hilltop crawl is under 25 km/h, a gentle finish is under 40, and a flying finish
   is 90 or more. Riders judge the rounded speeds that the page shows.
@@ -75,13 +76,11 @@ link that asks them to match it.
 - Every picture bears its phrase and a line about its ride. Its close-up is below the ride, and
   covers none of it.
 
-### Typing
+### Suggestions
 
 - Suggestions follow the caret, and there are none while a selection spans several words.
 - A word is never blamed for a stall that comes after it. After a stall no new word is offered, the
   ways to finish one are marked "stalls earlier", and the narrowed word list is empty and says why.
-- Undo is for your own typing. It does nothing just after a repair, **Put mine back**, **Rebuild**,
-  the word list or a suggestion has changed the field, and it leaves the mechanic's lists open.
 
 ### The mechanic
 
@@ -105,12 +104,12 @@ link that asks them to match it.
 
 ### Links, and what's remembered
 
-- Each page in a tab's history keeps its phrase and its chosen rider through a reload, Back and
-  Forward, until the tab is closed. Hints start over.
-- Any face, an arrow and **Next rider** all choose a rider. With no readable choice, a tab starts at
-  the first waiting rider.
-- A link that's opened in the tab carries on with its phrase and rider, unless it brings a phrase or
-  a dare. A link's phrase that you haven't changed isn't carried on to the next link.
+- A tab remembers your phrase and your chosen rider until it's closed, but not your hints. Back and
+  Forward show those that each page last had.
+- An arrow, **Next rider** or any face, even the current one, chooses a rider. With no readable
+  choice, a tab starts at the first waiting rider.
+- A link that's opened in the tab carries on with your phrase and rider, unless it brings a phrase
+  or a dare. A link's phrase that you haven't changed isn't carried on to the next link.
 - A link's phrase stays in the address until you change it. A dare puts the friend first, and stays
   until you choose another rider. After a dare, **Next rider** goes on from your earlier choice.
 - If the browser won't copy a link, a notice shows it and is brought into view. Notices scroll if
@@ -152,6 +151,7 @@ or hang first. Most of the claims are in site/src/rules.
 - **Each drop** is a whole unbroken fall with the right depth, and none is missed or counted twice.
   The rider, the note under the phrase and the tags all go by the same big drops.
 - **A rider is pleased** by every ride that gets home and grants all their wishes, and by no other.
+  That includes the rounded speeds at the finish and over the hilltops.
 - **Each request** is met by the phrase that it came from. That's checked whenever one is made, and
   the proof is that there's no other way to make one. Every passer-by and dare asks for something,
   and the search for a passer-by's request ends, with a fixed phrase after 1,000 tries.
@@ -164,8 +164,8 @@ or hang first. Most of the claims are in site/src/rules.
   one. Each row of **To grant more wishes** takes one change, and grants more than the ride did.
 - **While the lists are open,** the field has the marked row or else the ridden text. Choosing a row
   never sends the car, and a ride is only judged as the car moves or is skipped to the end.
-- **Every picture** is told to write its phrase and its line, and no sound goes around the function
-  that obeys **Mute**.
+- **Every picture** is told to write its phrase and its line, and every sound goes through one
+  function. That this function obeys **Mute** is only tested.
 
 ## What's only tested
 
@@ -192,8 +192,13 @@ measured by hand: under a tenth of a second for ordinary phrases, and about a th
 ## The code
 
 site/src/rules has the rules, with no page in them, and site/src/drawing paints the canvas.
-park.stet, queue.stet, tab_memory.stet and address.stet hold the state, speaker.stet has the
-browser's audio, and the other files in site/src are views.
+park.stet, queue.stet and tab_memory.stet hold the state, address.stet writes and reads links, and
+speaker.stet has the browser's audio. caret_tracker.stet and undo.stet help the phrase's field, and
+the other files in site/src are views.
+
+Tests sit beside their code, and share visitor.tests, edits.tests, colors.tests and
+rules/samples.tests. Keep every spec function, and rules/slow_mechanic.tests, apart from the code
+that it checks.
 
 The page uses Stet's look, icons, dialog, toasts, combobox and data_table. It leaves zoomable,
 because the camera follows the ride by itself, and tabs, because the queue has no end. It leaves
